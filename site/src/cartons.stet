@@ -1,6 +1,7 @@
 import ./goods { Length }
 
-// The sizes are awkward on purpose: each suits different goods, and the last is far too large.
+// From the smallest to the largest. The sizes are awkward on purpose: each suits different goods,
+// and the last is far too large.
 pub table Carton | label: Str | width: Length | height: Length {
   tiddler        | "Tiddler"  | 3             | 2
   shoebox        | "Shoebox"  | 4             | 3

@@ -1,0 +1,57 @@
+// A parcel is a carton with some items laid out in it. `pack` is the only way to make one, and
+// nothing changes one, so every parcel on the page keeps the rules below.
+import ./cartons { Carton }
+import ./goods { Item }
+import ./layout { Piece, is_sound }
+import ./packer { arrange }
+
+// The packing slip has this many lines. With no limit, the best play would be never to seal, and
+// to let the packer fill one Behemoth after another.
+pub const max_items = 8
+
+pub type Parcel {
+  pub readonly items: List<Item>,
+  pub readonly carton: Carton,
+  pub readonly pieces: List<Piece>,
+}
+  claim 1 <= @items.size <= max_items
+  // Each item is laid out exactly once, inside the carton and clear of the others.
+  claim is_permutation(@pieces.map(piece => piece.item), @items)
+  claim is_sound(@pieces, @carton)
+  // The packer's method finds no layout in any smaller carton.
+  claim every smaller: Carton {
+    if smaller.area() < @carton.area() { arrange(@items, smaller) is none }
+  }
+
+// Returns none if the items can't travel together.
+pub fn pack(items: [Item]) -> Parcel? {
+  claim if result is some(parcel) { parcel.items == items }
+  claim (result is not none)
+    == (1 <= items.size <= max_items and any carton: Carton { arrange(items, carton) is not none })
+
+  if items.is_empty() or items.size > max_items { return none }
+
+  for carton in Carton.all {
+    if arrange(items, carton) is some(pieces) { return Parcel { items, carton, pieces } }
+  }
+
+  none
+}
+
+// The number of empty squares.
+pub fn Parcel.air(self) -> Int { @carton.area() - @pieces.sum(piece => piece.item.area()) }
+
+// The harm that the layout rules are there to prevent, said square by square.
+pub proof fn nothing_is_crushed_or_sticks_out(parcel: Parcel, x: Int, y: Int) {
+  claim every i, a in parcel.pieces {
+    every j, b in parcel.pieces {
+      if a.covers(x, y) and b.covers(x, y) { i == j }
+    }
+  }
+
+  claim every piece in parcel.pieces {
+    if piece.covers(x, y) {
+      0 <= x < parcel.carton.width and 0 <= y < parcel.carton.height
+    }
+  }
+}
