@@ -1,6 +1,7 @@
 // What the shop sells. Every length in the game is a whole number of squares.
 
-pub type Length = Int where it >= 1
+// Nothing is longer than the largest carton.
+pub type Length = Int where 1 <= it <= 11
 
 pub table Good | label: Str        | width: Length | height: Length {
   battery      | "battery"         | 1             | 1

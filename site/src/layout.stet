@@ -1,15 +1,15 @@
 // Where items lie in a carton. x counts squares from its left wall, and y from its floor.
 import ./cartons { Carton }
-import ./goods { Item }
+import ./goods { Item, Length }
 
 // An item in its place. A turned one is lying on its side.
-pub data Piece { item: Item, x: Int, y: Int, is_turned: Bool = false }
+pub data Piece { item: Item, x: Size, y: Size, is_turned: Bool = false }
 
-pub fn Piece.width(self) -> Int {
+pub fn Piece.width(self) -> Length {
   if @is_turned { @item.good.height } else { @item.good.width }
 }
 
-pub fn Piece.height(self) -> Int {
+pub fn Piece.height(self) -> Length {
   if @is_turned { @item.good.width } else { @item.good.height }
 }
 
@@ -19,7 +19,7 @@ pub fn Piece.top(self) -> Int { @y + @height() }
 pub fn Piece.covers(self, x: Int, y: Int) -> Bool { @x <= x < @right() and @y <= y < @top() }
 
 pub fn Piece.is_inside(self, carton: Carton) -> Bool {
-  @x >= 0 and @y >= 0 and @right() <= carton.width and @top() <= carton.height
+  @right() <= carton.width and @top() <= carton.height
 }
 
 pub fn are_apart(a: Piece, b: Piece) -> Bool {
