@@ -1,0 +1,68 @@
+// One order's way from the belt into sealed parcels. It knows nothing about time.
+import ./goods { Item }
+import ./parcel { Parcel, pack }
+
+pub type Shift {
+  pub readonly order: List<Item>,
+  pub readonly sealed: List<Parcel> = [],
+  pub readonly open: Parcel? = none,
+  pub readonly coming: List<Item>,
+}
+  // Every item is in exactly one place, and they stay in their order of arrival.
+  claim items_of(@sealed) + items_in(@open) + @coming == @order
+
+pub spec fn items_of(parcels: [Parcel]) -> [Item] { parcels.flat_map(parcel => parcel.items) }
+
+spec fn items_in(open: Parcel?) -> [Item] {
+  if open is some(parcel) { parcel.items } else { [] }
+}
+
+pub fn Shift.new(order: [Item]) -> Shift {
+  claim result.order == order and result.coming == order
+
+  Shift { order, coming: order }
+}
+
+pub fn Shift.is_over(self) -> Bool {
+  claim result == (items_of(@sealed) == @order)
+
+  @coming.is_empty() and @open is none
+}
+
+// The open parcel as it would be with the next item. It's none if that item can't join it.
+pub fn Shift.with_next(self) -> Parcel? {
+  next = try @coming.first()
+  if @open is some(parcel) { pack(parcel.items + [next]) } else { pack([next]) }
+}
+
+// The next item reaches the packer. If it can't join the open parcel, he seals that himself.
+pub fn Shift.receive(edit self) {
+  require not @coming.is_empty()
+  claim @order == old @order and @coming == (old @coming)[1..] and @open is not none
+  claim if (old self).with_next() is some(joined) {
+    @open == joined and @sealed == old @sealed
+  } else if (old @open) is some(shown) {
+    @sealed == old @sealed + [shown]
+  }
+
+  if @with_next() is some(joined) {
+    @open = joined
+  } else {
+    @seal()
+    @open = pack([@coming[0]]) else panic("any good can travel alone")
+  }
+
+  _ = @coming.remove(0)
+}
+
+// Seals the open parcel just as it's laid out. An empty carton is never shipped.
+pub fn Shift.seal(edit self) {
+  claim @order == old @order and @coming == old @coming and @open is none
+  claim if (old @open) is some(shown) {
+    @sealed == old @sealed + [shown]
+  } else {
+    @sealed == old @sealed
+  }
+
+  if @open.take() is some(parcel) { @sealed.push(parcel) }
+}
