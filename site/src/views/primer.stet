@@ -1,0 +1,32 @@
+// The whole game in three pictures. The real packer makes them, so they can't be out of date.
+import ../goods { Good, numbered }
+import ../parcel { pack }
+import ./parcel_art { ParcelPicture }
+
+pub view Primer() {
+  <div class="primer">
+    <Example goods={[:dartboard]} title="Empty squares are air.">"Seal now, and you ship"</Example>
+    <Example goods={[:dartboard, :banana]} title="One more might fill the gaps…">
+      "Wait for a banana, and it's"
+    </Example>
+    <Example goods={[:dartboard, :television]} title="…or call for the Behemoth.">
+      "Let a television in, and it's"
+    </Example>
+  </div>
+}
+
+view Example(goods: [Good], title: Str, children: view()) {
+  live parcel = pack(numbered(goods)) else panic("the examples all fit")
+
+  <figure>
+    <div class="picture" class.huge={@parcel.carton == :behemoth}>
+      <ParcelPicture parcel={@parcel}/>
+    </div>
+    <figcaption>
+      <strong>{title}</strong>
+      children()
+      " "
+      <b>"{@parcel.air()} air."</b>
+    </figcaption>
+  </figure>
+}
