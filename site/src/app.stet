@@ -1,8 +1,8 @@
-import ./views/primer { Primer }
+import ./views/warehouse { Warehouse }
 
 view Page() {
   <main class="light">
     <h1>"Seal the Box"</h1>
-    <Primer/>
+    <Warehouse/>
   </main>
 }

@@ -16,3 +16,5 @@ pub fn items_for(number: OrderNumber) -> List<Item> {
 
 // Everyone gets the same order on the same day.
 pub fn number_on(day: time.Date) -> OrderNumber { day.year * 10_000 + day.month * 100 + day.day }
+
+pub fn read_number(text: Str) -> OrderNumber? { OrderNumber.of(try text.to_int()) }

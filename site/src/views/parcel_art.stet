@@ -79,3 +79,15 @@ pub view ParcelPicture(parcel: Parcel) {
     <OpenParcel parcel={parcel}/>
   </svg>
 }
+
+pub view SealedCarton(carton: Carton) {
+  live width = carton.width * square
+  live height = carton.height * square
+
+  <rect class="walls" x={-@width / 2} y={-@height} width={@width} height={@height} rx="0.8"/>
+  <path class="fold" d="M{-@width / 2} {3 - @height}h{@width}"/>
+  <path class="tape" d="M-3 {-@height}h6v{@height / 4 + 3}l-1.5 -1l-1.5 1l-1.5 -1l-1.5 1z"/>
+  <path class="fold" d="M{4 - @width / 2} -3v-4l-1 1.4m1 -1.4l1 1.4m2 2.6v-4l-1 1.4m1 -1.4l1 1.4"/>
+  <rect class="label" x={@width / 2 - 13} y="-9" width="10.5" height="6.5" rx="0.5"/>
+  <path class="barcode" d="M{@width / 2 - 12} -5.7h8.5"/>
+}

@@ -1,0 +1,39 @@
+// The state of the game on this page, and the frame loop that runs it.
+import locale
+import router
+
+import ./belt { Belt, Pace }
+import ./orders { OrderNumber }
+
+// If the browser stalls, the belt stalls with it, so that the player loses no chance to seal.
+const longest_frame_ms = 100
+
+pub type Phase = ready | playing | delivered
+
+var todays_number: OrderNumber = locale.local_date(Clock.now()).map(orders.number_on) else 1
+pub live order_number = orders.read_number(router.query("order") else "") else @todays_number
+
+pub var phase = Phase.ready
+pub var belt = Belt(orders.items_for(@order_number), Pace.weekday)
+pub live shift = @belt.shift
+
+pub fn start() { @phase = :playing }
+
+pub fn seal() {
+  if @phase == :playing { @belt.seal() }
+}
+
+task run_belt {
+  run while @phase == :playing
+
+  var last_frame = await Window.next_frame()
+  while not @belt.shift.is_over() {
+    now = await Window.next_frame()
+    @belt.advance((now.round() - last_frame.round()).to_int_clamped(0, longest_frame_ms))
+    last_frame = now
+  }
+
+  // The last parcel needs a moment to leave the bench.
+  await sleep(1200ms)
+  @phase = :delivered
+}

@@ -1,0 +1,24 @@
+// Steps and questions that the page tests share.
+import test_tabs { BrowserTab, becomes_true, css, open_tab }
+
+// Order 1 begins: banana 3×1, clock 2×2, sardines 2×1, trumpet 5×2, clock 2×2, television 4×3,
+// sunglasses 2×1, lava lamp 1×3, baguette 5×1.
+pub fn start_order_one() -> BrowserTab {
+  tab = open_tab("/?order=1")
+  tab.set_frame_rate(10)
+  tab.click("Start the belt")
+  tab
+}
+
+pub fn coming_up(tab: BrowserTab) -> Text {
+  tab.attribute(css(".conveyor"), "aria-label") else panic("the belt has no label")
+}
+
+pub fn let_in(tab: BrowserTab, count: Int) {
+  for _ in 0..count {
+    before = coming_up(tab)
+    expect becomes_true(5s, () => coming_up(tab) != before)
+  }
+}
+
+pub fn on_bench(tab: BrowserTab) -> Text { tab.texts(css(".readout")).join("") }

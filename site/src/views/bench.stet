@@ -1,0 +1,30 @@
+// The packer's bench. The middle of its top is at the origin.
+import ../game
+import ../parcel { Parcel }
+import ./parcel_art { OpenParcel, SealedCarton, describe }
+
+pub view Bench() {
+  live label = if game.shift.open is some(parcel) { describe(parcel) } else { "The bench is empty" }
+
+  <div class="bench">
+    <svg viewBox="-80 -135 160 160" role="img" aria-label={@label} on.click={game.seal()}>
+      <path class="legs" d="M-60 8v17M60 8v17"/>
+      <rect class="top" x="-76" y="0" width="154" height="12" rx="2"/>
+      if game.shift.open is some(parcel) {
+        <g transform="translate(0 -1.6)"><OpenParcel parcel={parcel}/></g>
+        <text class="readout" y="6.3">"{parcel.carton.label} · {parcel.air()} air"</text>
+      }
+      if game.shift.sealed.last() is some(parcel) {
+        <Departure key={game.shift.sealed.size} parcel={parcel}/>
+      }
+    </svg>
+  </div>
+}
+
+// The parcel that was just sealed slides away, and what it cost floats up.
+view Departure(parcel: Parcel) {
+  <g class="departing"><SealedCarton carton={parcel.carton}/></g>
+  <text class="cost" class.perfect={parcel.air() == 0} x="-48" y="-68">
+    if parcel.air() == 0 { "Perfect!" } else { "+{parcel.air()} air" }
+  </text>
+}

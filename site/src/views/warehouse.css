@@ -1,0 +1,40 @@
+/* The columns match the widths of the two drawings, so that a square is the same size in both. */
+.warehouse {
+  display: grid;
+  grid-template: "bench rack" 1fr "bench conveyor" auto / minmax(0, 160fr) minmax(0, 260fr);
+  overflow: hidden;
+  border: 3px solid var(--ink);
+  border-radius: 18px;
+  background:
+    radial-gradient(circle at 19% 45%, #fff6d8 0, #fff6d800 30%),
+    repeating-linear-gradient(90deg, #cfe3df 0 58px, #c3dad6 58px 62px);
+  user-select: none;
+  touch-action: manipulation;
+  -webkit-tap-highlight-color: transparent;
+}
+
+.controls {
+  display: grid;
+  grid-template: "before big after" / 1fr minmax(0, 22rem) 1fr;
+  align-items: center;
+  gap: 0.9rem 1.25rem;
+  padding-bottom: 5px;
+}
+
+.big {
+  grid-area: big;
+  height: 3.9rem;
+  border-radius: 16px;
+  box-shadow: 0 5px 0 #7e1f18;
+  font: 700 1.45rem var(--font-heading);
+  touch-action: manipulation;
+}
+.big:active { translate: 0 4px; box-shadow: 0 1px 0 #7e1f18; }
+
+@media (max-width: 1040px) {
+  .controls { grid-template: "big big" "before after" / 1fr 1fr; }
+}
+
+@media (max-width: 640px) {
+  .warehouse { grid-template: "rack" "bench" "conveyor" / minmax(0, 1fr); }
+}
