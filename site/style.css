@@ -14,7 +14,7 @@
   --cardboard-edge: #7d5530;
 }
 
-body { background: #f7eddb; }
+html, body, main { background: #f7eddb; }
 
 main {
   display: grid;

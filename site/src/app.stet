@@ -1,8 +1,20 @@
+import ./game
+import ./views/tally { Tally }
 import ./views/warehouse { Warehouse }
 
 view Page() {
   <main class="light">
-    <h1>"Seal the Box"</h1>
+    <Masthead/>
     <Warehouse/>
   </main>
+}
+
+view Masthead() {
+  <header>
+    <hgroup>
+      <h1>"Seal the Box"</h1>
+      <p>"Order {game.order_number}"</p>
+    </hgroup>
+    <Tally/>
+  </header>
 }

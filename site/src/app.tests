@@ -45,3 +45,36 @@ test "a click on the bench seals too" {
   tab.click(css(".bench svg"))
   expect tab.texts(css(".cost")) == ["Perfect!"]
 }
+
+test "the tally counts what's sealed, and leaves out the open box" {
+  tab = start_order_one()
+  expect tab.texts(css(".tally dd")) == ["0", "0", "36", "1.0×"]
+  let_in(tab, 1)
+  tab.click("Seal the box")
+  let_in(tab, 1)
+  tab.double_click("Seal the box")
+  let_in(tab, 3)
+  expect tab.texts(css(".tally dd")) == ["5", "2", "31", "1.1×"]
+  expect tab.texts(css(".rack [aria-current=true]")) == ["Hatbox 5×5"]
+  expect tab.texts(css(".slip")) == ["3 of 8 items"]
+}
+
+test "the packer's face follows the fit" {
+  tab = start_order_one()
+  let_in(tab, 1)
+  tab.click("Seal the box")
+  for mood in ["calm", "delighted", "uneasy", "uneasy", "aghast"] {
+    let_in(tab, 1)
+    expect tab.attribute(css(".packer"), "data-mood") == mood
+  }
+}
+
+test "the packer warns that the slip is full, and then seals the box that he showed" {
+  tab = start_order_one()
+  let_in(tab, 8)
+  expect tab.is_visible("The slip's full. I'll have to seal it.")
+  expect on_bench(tab) == "Behemoth · 48 air"
+  let_in(tab, 1)
+  expect tab.texts(css(".tally dd"))[..2] == ["48", "1"]
+  expect on_bench(tab) == "Plank · 9 air"
+}

@@ -55,3 +55,5 @@ pub proof fn nothing_is_crushed_or_sticks_out(parcel: Parcel, x: Int, y: Int) {
     }
   }
 }
+
+pub fn total_air(parcels: [Parcel]) -> Int { parcels.sum(parcel => parcel.air()) }

@@ -5,7 +5,8 @@ svg { display: block; width: 100%; overflow: visible; cursor: pointer; }
 .top { fill: #7a5233; }
 
 text { font-weight: 700; text-anchor: middle; dominant-baseline: central; }
-.readout { fill: var(--paper); font-size: 7.5px; }
+.readout { fill: var(--paper); font-size: 8px; text-anchor: start; }
+.slip { fill: #f3dcb8; font-size: 6.5px; font-weight: 400; text-anchor: end; }
 
 .cost {
   fill: var(--air);
@@ -31,4 +32,38 @@ text { font-weight: 700; text-anchor: middle; dominant-baseline: central; }
   0% { opacity: 1; transform: scale(1.1, 0.85); }
   20%, 35% { transform: none; }
   100% { opacity: 1; transform: translateX(-180px); }
+}
+
+.remark {
+  position: absolute;
+  top: 4cqw;
+  left: 50%;
+  translate: -50%;
+  margin: 0;
+  padding: 0.3em 0.9em;
+  border: 2px solid var(--ink);
+  border-radius: 1em;
+  background: var(--paper);
+  font-size: max(3.9cqw, 0.7rem);
+  font-weight: 600;
+  white-space: nowrap;
+}
+.remark::after {
+  content: "";
+  position: absolute;
+  top: calc(100% - 5px);
+  left: calc(50% - 11cqw);
+  width: 12px;
+  height: 12px;
+  border: inherit;
+  border-width: 0 2px 2px 0;
+  background: inherit;
+  rotate: 45deg;
+}
+
+/* On a phone the bench gives up what room it must, so that the button stays on the screen. */
+@media (max-width: 640px) {
+  .bench { justify-self: center; width: clamp(12rem, 100svh - 27rem, 100%); margin-bottom: -4%; }
+  .legs { display: none; }
+  .remark { top: 2cqw; font-size: max(3.9cqw, 0.8rem); }
 }

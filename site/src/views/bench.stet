@@ -1,6 +1,8 @@
 // The packer's bench. The middle of its top is at the origin.
 import ../game
-import ../parcel { Parcel }
+import ../mood { mood_about, remark }
+import ../parcel { Parcel, max_items }
+import ./packer_art { Packer }
 import ./parcel_art { OpenParcel, SealedCarton, describe }
 
 pub view Bench() {
@@ -8,16 +10,19 @@ pub view Bench() {
 
   <div class="bench">
     <svg viewBox="-80 -135 160 160" role="img" aria-label={@label} on.click={game.seal()}>
+      <Packer mood={mood_about(game.shift.open)} holding={game.shift.open?.carton}/>
       <path class="legs" d="M-60 8v17M60 8v17"/>
       <rect class="top" x="-76" y="0" width="154" height="12" rx="2"/>
       if game.shift.open is some(parcel) {
         <g transform="translate(0 -1.6)"><OpenParcel parcel={parcel}/></g>
-        <text class="readout" y="6.3">"{parcel.carton.label} · {parcel.air()} air"</text>
+        <text class="readout" x="-70" y="6.3">"{parcel.carton.label} · {parcel.air()} air"</text>
+        <text class="slip" x="72" y="6.3">"{parcel.items.size} of {max_items} items"</text>
       }
       if game.shift.sealed.last() is some(parcel) {
         <Departure key={game.shift.sealed.size} parcel={parcel}/>
       }
     </svg>
+    <p class="remark">{remark(game.shift)}</p>
   </div>
 }
 

@@ -65,21 +65,6 @@ pub fn describe(parcel: Parcel) -> Text {
   "{parcel.carton.label} with {goods} and {parcel.air().with_noun("square", "squares")} of air"
 }
 
-// An open parcel as a picture by itself. The style --square sets its scale.
-pub view ParcelPicture(parcel: Parcel) {
-  live width = parcel.carton.width * square + 14
-  live height = parcel.carton.height * square + 10
-
-  <svg
-    viewBox="{-@width / 2} {3 - @height} {@width} {@height}"
-    style.width="calc({@width} * var(--square) / {square})"
-    role="img"
-    aria-label={describe(parcel)}
-  >
-    <OpenParcel parcel={parcel}/>
-  </svg>
-}
-
 pub view SealedCarton(carton: Carton) {
   live width = carton.width * square
   live height = carton.height * square
@@ -90,4 +75,24 @@ pub view SealedCarton(carton: Carton) {
   <path class="fold" d="M{4 - @width / 2} -3v-4l-1 1.4m1 -1.4l1 1.4m2 2.6v-4l-1 1.4m1 -1.4l1 1.4"/>
   <rect class="label" x={@width / 2 - 13} y="-9" width="10.5" height="6.5" rx="0.5"/>
   <path class="barcode" d="M{@width / 2 - 12} -5.7h8.5"/>
+}
+
+// A picture that's just large enough for an open carton. The style --square sets its scale.
+pub view CartonFrame(carton: Carton, children: view(), ...svg) {
+  live width = carton.width * square + 14
+  live height = carton.height * square + 10
+
+  <svg
+    viewBox="{-@width / 2} {3 - @height} {@width} {@height}"
+    style.width="calc({@width} * var(--square) / {square})"
+    ...
+  >
+    children()
+  </svg>
+}
+
+pub view ParcelPicture(parcel: Parcel) {
+  <CartonFrame carton={parcel.carton} role="img" aria-label={describe(parcel)}>
+    <OpenParcel parcel={parcel}/>
+  </CartonFrame>
 }

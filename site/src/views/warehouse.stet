@@ -3,10 +3,12 @@ import ../game
 import ./bench { Bench }
 import ./conveyor { Conveyor }
 import ./primer { Primer }
+import ./rack { Rack }
 
 pub view Warehouse() {
   <div class="warehouse">
     <Bench/>
+    <Rack in_use={game.shift.open?.carton}/>
     <Conveyor/>
   </div>
   <Controls/>

@@ -1,0 +1,12 @@
+// The running figures above the warehouse.
+import ../game
+import ../parcel { total_air }
+
+pub view Tally() {
+  <dl class="tally">
+    <div class="air"><dt>"Air shipped"</dt><dd>{total_air(game.shift.sealed)}</dd></div>
+    <div><dt>"Boxes"</dt><dd>{game.shift.sealed.size}</dd></div>
+    <div><dt>"Items to come"</dt><dd>{game.shift.coming.size}</dd></div>
+    <div><dt>"Belt speed"</dt><dd>"{game.belt.speed().to_fixed(1)}×"</dd></div>
+  </dl>
+}
