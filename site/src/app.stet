@@ -1,9 +1,10 @@
 import ./game
+import ./keys
 import ./views/tally { Tally }
 import ./views/warehouse { Warehouse }
 
 view Page() {
-  <main class="light">
+  <main class="light" on.keydown={keys.press(event)}>
     <Masthead/>
     <Warehouse/>
   </main>

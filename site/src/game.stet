@@ -8,7 +8,7 @@ import ./orders { OrderNumber }
 // If the browser stalls, the belt stalls with it, so that the player loses no chance to seal.
 const longest_frame_ms = 100
 
-pub type Phase = ready | playing | delivered
+pub type Phase = ready | playing | paused | delivered
 
 var todays_number: OrderNumber = locale.local_date(Clock.now()).map(orders.number_on) else 1
 pub live order_number = orders.read_number(router.query("order") else "") else @todays_number
@@ -21,6 +21,26 @@ pub fn start() { @phase = :playing }
 
 pub fn seal() {
   if @phase == :playing { @belt.seal() }
+}
+
+pub fn hurry() {
+  if @phase == :playing { @belt.hurry() }
+}
+
+pub fn pause() {
+  if @phase == :playing and not @shift.is_over() { @phase = :paused }
+}
+
+pub fn reset() {
+  @belt = Belt(orders.items_for(@order_number), Pace.weekday)
+  @phase = :ready
+}
+
+task pause_when_away {
+  loop {
+    await Window.wait_for(["blur", "visibilitychange"])
+    pause()
+  }
 }
 
 task run_belt {

@@ -6,9 +6,9 @@
 .shirt { fill: #f3e7cf; }
 .sleeve { fill: none; stroke: #f3e7cf; stroke-width: 11; }
 .sleeve-edge { fill: none; stroke-width: 12.6; }
-.apron { fill: #33718a; }
+.apron { fill: #3d8361; }
 .pencil { fill: #ffd23f; }
-.cap { fill: var(--tape); }
+.cap { fill: #4d616b; }
 .hair { fill: none; stroke: #5b3d26; stroke-width: 1.5; }
 .mustache { fill: #5b3d26; }
 .eye { fill: white; stroke-width: 0.5; }

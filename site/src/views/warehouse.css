@@ -21,6 +21,10 @@
   padding-bottom: 5px;
 }
 
+.before { grid-area: before; justify-self: end; }
+.after { grid-area: after; justify-self: start; }
+
+.big kbd { margin-left: 0.5rem; border-color: #fff8; background: none; color: inherit; }
 .big {
   grid-area: big;
   height: 3.9rem;

@@ -1,9 +1,12 @@
 // The screen on which the game is played.
+import icons { Icon }
+
 import ../game
 import ./bench { Bench }
 import ./conveyor { Conveyor }
 import ./primer { Primer }
 import ./rack { Rack }
+import ./tea_break { TeaBreak }
 
 pub view Warehouse() {
   <div class="warehouse">
@@ -13,14 +16,29 @@ pub view Warehouse() {
   </div>
   <Controls/>
   if game.phase == :ready { <Primer/> }
+  if game.phase == :paused { <TeaBreak/> }
 }
 
 view Controls() {
   <div class="controls">
     if game.phase == :ready {
-      <button class="primary big" on.click={game.start()}>"Start the belt"</button>
+      <button class="primary big" on.click={game.start()}>
+        "Start the belt" <Key name="Space"/>
+      </button>
     } else {
-      <button class="primary big" autofocus on.click={game.seal()}>"Seal the box"</button>
+      <button class="before" on.click={game.pause()}>
+        <Icon name={icons.pause}/>"Pause" <Key name="P"/>
+      </button>
+      <button class="primary big" autofocus on.click={game.seal()}>
+        "Seal the box" <Key name="Space"/>
+      </button>
+      <button class="after" on.click={game.hurry()}>
+        <Icon name={icons.rewind}/>"Hurry" <Key name="←"/>
+      </button>
     }
   </div>
+}
+
+view Key(name: Str) {
+  <kbd class="wide-only" aria-hidden="true">{name}</kbd>
 }

@@ -1,0 +1,38 @@
+// The keyboard's controls.
+import widgets/shortcuts { Command }
+
+import ./game
+
+pub type Move = start | seal | hurry | pause
+
+const before_play: List<Command<Move>> = [
+  Command { id: :start, label: "Start the belt", keys: "space" },
+]
+
+pub const during_play: List<Command<Move>> = [
+  Command { id: :seal, label: "Seal the box", keys: "space" },
+  Command { id: :hurry, label: "Hurry the next item", keys: "left" },
+  Command { id: :pause, label: "Pause", keys: "p" },
+]
+
+var listener = shortcuts.Listener()
+
+live commands: List<Command<Move>> = match game.phase {
+  :ready => before_play
+  :playing => during_play
+  :paused | :delivered => []
+}
+
+pub fn press(event: KeyEvent) {
+  move = @listener.press(event, @commands) else return
+
+  // A key that's held down would seal every item into a box of its own.
+  if event.repeat { return }
+
+  match move {
+    :start => game.start()
+    :seal => game.seal()
+    :hurry => game.hurry()
+    :pause => game.pause()
+  }
+}

@@ -1,0 +1,63 @@
+import test_tabs { css, open_tab, wait }
+
+import ./playing { let_in, on_bench, start_order_one }
+
+with test_tabs
+
+test "Space starts the belt, and then seals" {
+  tab = open_tab("/?order=1")
+  tab.press("space")
+  let_in(tab, 1)
+  tab.press("space")
+  expect tab.texts(css(".tally dd"))[..2] == ["3", "1"]
+}
+
+test "Space still seals after a click on Hurry" {
+  tab = start_order_one()
+  tab.click("Hurry")
+  wait(500ms)
+  tab.press("space")
+  wait(1s)
+  expect tab.texts(css(".tally dd"))[..3] == ["3", "1", "35"]
+}
+
+test "the left arrow hurries one item" {
+  tab = start_order_one()
+  tab.press("left")
+  tab.press("left")
+  wait(2s)
+  expect on_bench(tab) == "Tiddler · 3 air"
+}
+
+test "a pause holds the belt, and the Space that ends it doesn't seal" {
+  tab = start_order_one()
+  let_in(tab, 1)
+  tab.press("p")
+  wait(1m)
+  expect tab.is_visible("Tea break")
+  tab.press("space")
+  expect not tab.is_visible("Tea break") and on_bench(tab) == "Tiddler · 3 air"
+  let_in(tab, 1)
+  expect on_bench(tab) == "Shoebox · 5 air"
+}
+
+test "leaving the tab pauses the game" {
+  tab = start_order_one()
+  tab.hide()
+  wait(1m)
+  tab.show()
+  wait(10s)
+  tab.click("Back to work")
+  expect on_bench(tab) == ""
+}
+
+test "starting over puts everything back on the belt" {
+  tab = start_order_one()
+  let_in(tab, 1)
+  tab.press("space")
+  let_in(tab, 1)
+  tab.click("Pause")
+  tab.click("Start over")
+  wait(10s)
+  expect tab.texts(css(".tally dd")) == ["0", "0", "36", "1.0×"] and on_bench(tab) == ""
+}

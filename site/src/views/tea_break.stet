@@ -1,0 +1,18 @@
+// What shows while the game is paused.
+import widgets/dialog
+import widgets/shortcuts
+
+import ../game
+import ../keys
+
+pub view TeaBreak() {
+  <dialog.AlertDialog aria-label="Paused" on.close={game.start()}>
+    <h2>"Tea break"</h2>
+    <p>"The belt has stopped, and will go on from where it was."</p>
+    <shortcuts.Sheet commands={keys.during_play} class="wide-only"/>
+    <footer class="row">
+      <button on.click={game.reset()}>"Start over"</button>
+      <button class="primary" autofocus on.click={game.start()}>"Back to work"</button>
+    </footer>
+  </dialog.AlertDialog>
+}
