@@ -78,3 +78,24 @@ test "the packer warns that the slip is full, and then seals the box that he sho
   expect tab.texts(css(".tally dd"))[..2] == ["48", "1"]
   expect on_bench(tab) == "Plank · 9 air"
 }
+
+test "in training, the packer says what one more item would do, and he's right" {
+  tab = open_tab("/?order=1")
+  tab.click("Training")
+  tab.click("Start the belt")
+  let_in(tab, 3)
+  expect tab.texts(css(".remark")) == ["One more: Hatbox, 6 air."]
+  let_in(tab, 1)
+  expect on_bench(tab) == "Hatbox · 6 air"
+}
+
+test "the pace is remembered, and another tab's choice doesn't change a game" {
+  tab = open_tab("/?order=1")
+  tab.click("Black Friday")
+  tab.reload()
+  expect tab.attribute("Black Friday", "aria-pressed") == "true"
+  open_tab("/").click("Training")
+  tab.click("Start the belt")
+  wait(4100ms)
+  expect tab.texts(css(".slip")) == ["2 of 8 items"]
+}

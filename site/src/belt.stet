@@ -1,4 +1,6 @@
 // The belt brings a shift's items one at a time, and faster as it goes.
+import json { Json }
+
 import ./goods { Item }
 import ./shift { Shift }
 
@@ -9,11 +11,13 @@ pub table Pace | label: Str     | first_gap_ms: Int | last_gap_ms: Int {
   black_friday | "Black Friday" | 2000              | 740
 }
 
+pub Pace is Json
+
 const hurry_factor = 12
 
 pub type Belt {
   pub readonly shift: Shift,
-  pace: Pace,
+  pub readonly pace: Pace,
   waited_ms: Int = 0,
   is_hurried: Bool = false,
 }

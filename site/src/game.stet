@@ -1,6 +1,7 @@
 // The state of the game on this page, and the frame loop that runs it.
 import locale
 import router
+import storage
 
 import ./belt { Belt, Pace }
 import ./orders { OrderNumber }
@@ -13,9 +14,12 @@ pub type Phase = ready | playing | paused | delivered
 var todays_number: OrderNumber = locale.local_date(Clock.now()).map(orders.number_on) else 1
 pub live order_number = orders.read_number(router.query("order") else "") else @todays_number
 
+live usual_pace = storage.slot("pace", Pace.weekday)
+
 pub var phase = Phase.ready
-pub var belt = Belt(orders.items_for(@order_number), Pace.weekday)
+pub var belt = Belt(orders.items_for(@order_number), @usual_pace.value)
 pub live shift = @belt.shift
+pub live pace = @belt.pace
 
 pub fn start() { @phase = :playing }
 
@@ -32,8 +36,13 @@ pub fn pause() {
 }
 
 pub fn reset() {
-  @belt = Belt(orders.items_for(@order_number), Pace.weekday)
+  @belt = Belt(orders.items_for(@order_number), @pace)
   @phase = :ready
+}
+
+pub fn choose_pace(chosen: Pace) {
+  @belt = Belt(@shift.order, chosen)
+  @usual_pace.set(chosen)
 }
 
 task pause_when_away {

@@ -14,7 +14,7 @@ pub fn mood_about(open: Parcel?) -> Mood {
   }
 }
 
-pub fn remark(shift: Shift) -> Str {
+pub fn remark(shift: Shift, gives_hints: Bool) -> Text {
   if shift.is_over() { return "That's the lot. To the van!" }
   if shift.coming.size == shift.order.size { return "I'll pack. You say when to seal." }
 
@@ -23,6 +23,7 @@ pub fn remark(shift: Shift) -> Str {
   parcel = shift.open else return ["Next box!", "Off it goes.", "Mind the tape."][turn]
   if shift.coming.is_empty() { return "That was the last item." }
   if parcel.items.size == max_items { return "The slip's full. I'll have to seal it." }
+  if gives_hints { return hint(shift) }
 
   match mood_about(parcel) {
     :delighted => ["Not a square to spare!", "Oh, that's lovely.", "Like a glove!"][turn]
@@ -34,4 +35,9 @@ pub fn remark(shift: Shift) -> Str {
       "Hello? Hello? There's an echo.",
     ][turn]
   }
+}
+
+fn hint(shift: Shift) -> Text {
+  next = shift.with_next() else return "The next one won't go in."
+  "One more: {next.carton.label}, {next.air()} air."
 }

@@ -22,7 +22,7 @@ pub view Bench() {
         <Departure key={game.shift.sealed.size} parcel={parcel}/>
       }
     </svg>
-    <p class="remark">{remark(game.shift)}</p>
+    <p class="remark">{remark(game.shift, gives_hints: game.pace == :training)}</p>
   </div>
 }
 

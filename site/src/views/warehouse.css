@@ -23,6 +23,7 @@
 
 .before { grid-area: before; justify-self: end; }
 .after { grid-area: after; justify-self: start; }
+.setting { max-width: 22rem; margin: 0; }
 
 .big kbd { margin-left: 0.5rem; border-color: #fff8; background: none; color: inherit; }
 .big {
@@ -37,6 +38,7 @@
 
 @media (max-width: 1040px) {
   .controls { grid-template: "big big" "before after" / 1fr 1fr; }
+  .setting { grid-area: auto / span 2; justify-self: center; text-align: center; }
 }
 
 @media (max-width: 640px) {

@@ -4,6 +4,7 @@ import icons { Icon }
 import ../game
 import ./bench { Bench }
 import ./conveyor { Conveyor }
+import ./pace_picker { PacePicker }
 import ./primer { Primer }
 import ./rack { Rack }
 import ./tea_break { TeaBreak }
@@ -22,9 +23,11 @@ pub view Warehouse() {
 view Controls() {
   <div class="controls">
     if game.phase == :ready {
+      <PacePicker class="before setting"/>
       <button class="primary big" on.click={game.start()}>
         "Start the belt" <Key name="Space"/>
       </button>
+      <p class="after setting muted">{pace_picker.describe(game.pace)}</p>
     } else {
       <button class="before" on.click={game.pause()}>
         <Icon name={icons.pause}/>"Pause" <Key name="P"/>
