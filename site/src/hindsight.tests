@@ -1,0 +1,37 @@
+import ./goods { numbered }
+import ./orders { OrderNumber }
+import ./shift { Shift }
+
+test "it passes up a perfect box if that would strand the next item" {
+  parcels = best_parcels(numbered([:toaster, :duck, :battery]))
+  expect parcels.map(parcel => parcel.air()) == [1]
+}
+
+test "of two ways with no air, it takes the one with fewer boxes" {
+  expect best_parcels(numbered([:toaster, :gnome])).size == 1
+}
+
+test "an empty order needs no parcels" { expect best_parcels([]).is_empty() }
+
+// Plays the order, and seals after each item whose bit is set.
+fn air_when_played(order: [Item], presses: Int) -> Int {
+  var played = Shift(order)
+  for turn in 0..order.size {
+    played.receive()
+    if (presses >> turn) % 2 == 1 { played.seal() }
+  }
+
+  played.seal()
+  total_air(played.sealed)
+}
+
+test "it matches the best of all the ways to play nine items" (number: OrderNumber) {
+  order = orders.items_for(number)[..9]
+  totals = List.filled_by(256, presses => air_when_played(order, presses))
+  expect totals.min() == total_air(best_parcels(order))
+}
+
+test "it will use all eight lines of the slip" {
+  order = numbered([:die, :battery, :die, :battery, :sardines, :sardines, :sardines, :plunger])
+  expect best_parcels(order).map(parcel => parcel.air()) == [0]
+}
