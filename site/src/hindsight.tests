@@ -3,8 +3,8 @@ import ./orders { OrderNumber }
 import ./shift { Shift }
 
 test "it passes up a perfect box if that would strand the next item" {
-  parcels = best_parcels(numbered([:toaster, :duck, :battery]))
-  expect parcels.map(parcel => parcel.air()) == [1]
+  parcels = best_parcels(numbered([:duck, :sardines, :plunger]))
+  expect parcels.map(parcel => parcel.air()) == [2]
 }
 
 test "of two ways with no air, it takes the one with fewer boxes" {

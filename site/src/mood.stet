@@ -4,7 +4,7 @@ import ./shift { Shift }
 
 pub type Mood = calm | delighted | uneasy | aghast
 
-pub fn mood_about(open: Parcel?) -> Mood {
+pub fn mood_about(open: read Parcel?) -> Mood {
   parcel = open else return :calm
   if parcel.carton == :behemoth { return :aghast }
   match parcel.air() {
