@@ -1,12 +1,13 @@
 import ./game
 import ./keys
+import ./views/delivery { Delivery }
 import ./views/tally { Tally }
 import ./views/warehouse { Warehouse }
 
 view Page() {
   <main class="light" on.keydown={keys.press(event)}>
     <Masthead/>
-    <Warehouse/>
+    if game.phase == :delivered { <Delivery/> } else { <Warehouse/> }
   </main>
 }
 
@@ -16,6 +17,6 @@ view Masthead() {
       <h1>"Seal the Box"</h1>
       <p>"Order {game.order_number}"</p>
     </hgroup>
-    <Tally/>
+    if game.phase != :delivered { <Tally/> }
   </header>
 }

@@ -1,5 +1,5 @@
 // Steps and questions that the page tests share.
-import test_tabs { BrowserTab, becomes_true, css, open_tab }
+import test_tabs { BrowserTab, becomes_true, css, open_tab, wait }
 
 // Order 1 begins: banana 3×1, clock 2×2, sardines 2×1, trumpet 5×2, clock 2×2, television 4×3,
 // sunglasses 2×1, lava lamp 1×3, baguette 5×1.
@@ -22,3 +22,20 @@ pub fn let_in(tab: BrowserTab, count: Int) {
 }
 
 pub fn on_bench(tab: BrowserTab) -> Text { tab.texts(css(".readout")).join("") }
+
+// Hurries through a whole order, and seals after each of these numbers of items.
+pub fn play(tab: BrowserTab, box_sizes: [Int]) {
+  for size in box_sizes {
+    for _ in 0..size {
+      tab.press("left")
+      let_in(tab, 1)
+    }
+
+    tab.press("space")
+  }
+
+  wait(2s)
+}
+
+// For order 1, these hold 40, 46, 46, 28 and 12 squares of goods.
+pub const careless: List<Int> = [8, 8, 8, 8, 4]

@@ -1,0 +1,19 @@
+.delivery { display: grid; grid-template-columns: minmax(0, 4fr) minmax(0, 3fr); gap: 1rem; }
+
+.note {
+  display: grid;
+  align-content: space-evenly;
+  gap: 0.9rem;
+  padding: 1.1rem clamp(0.9rem, 3vw, 2rem);
+  border: 3px solid var(--ink);
+  border-radius: 18px;
+  background: var(--paper);
+  text-align: center;
+}
+
+h2 { margin: 0; font-size: 1.2rem; outline: none; }
+h2 strong { display: block; color: var(--air); font-size: 4.8rem; line-height: 1; }
+
+@media (max-width: 900px) {
+  .delivery { grid-template-columns: minmax(0, 1fr); }
+}
