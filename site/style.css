@@ -9,6 +9,7 @@
   --ink: #2d2a3e;
   --paper: #fffaf0;
   --air: #14669e;
+  --perfect: #1d7a50;
   --tape: #c9372c;
   --cardboard: #d9a566;
   --cardboard-edge: #7d5530;

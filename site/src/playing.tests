@@ -39,3 +39,6 @@ pub fn play(tab: BrowserTab, box_sizes: [Int]) {
 
 // For order 1, these hold 40, 46, 46, 28 and 12 squares of goods.
 pub const careless: List<Int> = [8, 8, 8, 8, 4]
+
+// For order 1, these ship 13 squares of air.
+pub const flawless: List<Int> = [5, 1, 2, 5, 3, 1, 3, 3, 2, 7, 4]

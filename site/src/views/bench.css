@@ -18,7 +18,7 @@ text { font-weight: 700; text-anchor: middle; dominant-baseline: central; }
   opacity: 0;
   animation: fade 1.4s ease-in;
 }
-.cost.perfect { fill: #1d7a50; }
+.cost.perfect { fill: var(--perfect); }
 .departing { opacity: 0; }
 
 @media (prefers-reduced-motion: no-preference) {

@@ -14,6 +14,13 @@
 h2 { margin: 0; font-size: 1.2rem; outline: none; }
 h2 strong { display: block; color: var(--air); font-size: 4.8rem; line-height: 1; }
 
+.stars { margin: 0; color: #c98200; font-size: 1.8rem; line-height: 1.2; letter-spacing: 0.1em; }
+q { font-style: italic; }
+
+dl { display: block; margin: 0; }
+dl div { display: flex; justify-content: space-between; padding: 0.25rem 0; border-top: 1px dashed #c9b99c; }
+dd { margin: 0; font-weight: 700; }
+
 @media (max-width: 900px) {
   .delivery { grid-template-columns: minmax(0, 1fr); }
 }

@@ -1,17 +1,60 @@
 // The screen that ends a game.
+import widgets/tabs
+
 import ../game
-import ../parcel { total_air }
+import ../hindsight { best_parcels }
+import ../parcel { Parcel, total_air }
+import ../review { review_for }
 import ./doorstep { Doorstep }
+import ./unboxing { Unboxing }
+
+table Packing | label: Str {
+  yours       | "Your boxes"
+  best        | "The best possible"
+}
 
 pub view Delivery() {
+  var packing = Packing.yours
+  live best = best_parcels(game.shift.order)
+  live shown = if @packing == :yours { game.shift.sealed } else { @best }
+
   <div class="delivery">
-    <Doorstep parcels={game.shift.sealed}/>
-    <section class="note">
-      // The heading takes the focus, so that a late press of Space can't start another game.
-      <h2 tabindex="-1" autofocus>
-        "You shipped " <strong>{total_air(game.shift.sealed)}</strong> " squares of air"
-      </h2>
-      <button on.click={game.reset()}>"Try it again"</button>
-    </section>
+    <Doorstep key={@packing.name} parcels={@shown}/>
+    <DeliveryNote parcels={game.shift.sealed} least_air={total_air(@best)}/>
   </div>
+  <tabs.Tabs
+    id="packings"
+    aria-label="Packings"
+    items={Packing.all}
+    selected={@packing}
+    on.select={@packing = value}
+  >
+    view label(tab) { {tab.label} }
+  </tabs.Tabs>
+  <tabs.Panel id="packings"><Unboxing parcels={@shown}/></tabs.Panel>
+}
+
+view DeliveryNote(parcels: [Parcel], least_air: Int) {
+  live air = total_air(parcels)
+  live verdict = review_for(@air - least_air)
+
+  <section class="note">
+    // The heading takes the focus, so that a late press of Space can't start another game.
+    <h2 tabindex="-1" autofocus on.keydown.space.prevent={}>
+      "You shipped "
+      <strong>{@air}</strong> if @air == 1 { " square of air" } else { " squares of air" }
+    </h2>
+    <div class="review">
+      <p class="stars" role="img" aria-label="{@verdict.stars} out of 5 stars">
+        "{"★".repeat(@verdict.stars)}{"☆".repeat(5 - @verdict.stars)}"
+      </p>
+      <q>{@verdict.words}</q>
+    </div>
+    <dl>
+      <div><dt>"Boxes"</dt><dd>{parcels.size}</dd></div>
+      <div><dt>"Perfect fits"</dt><dd>{parcels.count(parcel => parcel.air() == 0)}</dd></div>
+      <div><dt>"Least air possible"</dt><dd>{least_air}</dd></div>
+    </dl>
+    <button on.click={game.reset()}>"Try it again"</button>
+  </section>
 }

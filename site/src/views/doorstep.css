@@ -2,7 +2,7 @@
 
 text { font-weight: 700; text-anchor: middle; dominant-baseline: central; }
 .sticker circle { fill: var(--air); }
-.sticker.perfect circle { fill: #1d7a50; }
+.sticker.perfect circle { fill: var(--perfect); }
 .sticker text { fill: white; }
 
 @media (prefers-reduced-motion: no-preference) {
