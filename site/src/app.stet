@@ -1,3 +1,5 @@
+import widgets/toasts
+
 import ./game
 import ./keys
 import ./views/delivery { Delivery }
@@ -8,6 +10,7 @@ view Page() {
   <main class="light" on.keydown={keys.press(event)}>
     <Masthead/>
     if game.phase == :delivered { <Delivery/> } else { <Warehouse/> }
+    <toasts.ToastList/>
   </main>
 }
 
@@ -15,8 +18,20 @@ view Masthead() {
   <header>
     <hgroup>
       <h1>"Seal the Box"</h1>
-      <p>"Order {game.order_number}"</p>
+      <OrderLine/>
     </hgroup>
     if game.phase != :delivered { <Tally/> }
   </header>
+}
+
+view OrderLine() {
+  live is_todays = game.order_number == game.todays_number
+
+  <p>
+    if @is_todays { "Today's order" } else { "Order {game.order_number}" }
+    if game.personal_best is some(air) { " · Your best: {air} air" }
+    if not @is_todays and game.phase is :ready | :delivered {
+      " · " <a href="?order={game.todays_number}">"Today's order"</a>
+    }
+  </p>
 }

@@ -5,21 +5,25 @@ import storage
 
 import ./belt { Belt, Pace }
 import ./orders { OrderNumber }
+import ./parcel { total_air }
+import ./records { Records }
 
 // If the browser stalls, the belt stalls with it, so that the player loses no chance to seal.
 const longest_frame_ms = 100
 
 pub type Phase = ready | playing | paused | delivered
 
-var todays_number: OrderNumber = locale.local_date(Clock.now()).map(orders.number_on) else 1
+pub var todays_number: OrderNumber = locale.local_date(Clock.now()).map(orders.number_on) else 1
 pub live order_number = orders.read_number(router.query("order") else "") else @todays_number
 
 live usual_pace = storage.slot("pace", Pace.weekday)
+live saved_records = storage.slot("records", Records {})
 
 pub var phase = Phase.ready
 pub var belt = Belt(orders.items_for(@order_number), @usual_pace.value)
 pub live shift = @belt.shift
 pub live pace = @belt.pace
+pub live personal_best = @saved_records.value.best(@order_number, @pace)
 
 pub fn start() { @phase = :playing }
 
@@ -45,6 +49,24 @@ pub fn choose_pace(chosen: Pace) {
   @usual_pace.set(chosen)
 }
 
+pub fn go_to_new_order() {
+  var number = @order_number
+  while number == @order_number { number = 1 + Random.below(99_999) }
+  router.push("?order={number}")
+}
+
+// The address names the order, so Back and a link both bring a fresh belt.
+task follow_address {
+  restart on @order_number
+
+  reset()
+}
+
+fn save_record() {
+  (number, played_at, air) = (@order_number, @pace, total_air(@shift.sealed))
+  @saved_records.change(it => it.add(number, played_at, air))
+}
+
 task pause_when_away {
   loop {
     await Window.wait_for(["blur", "visibilitychange"])
@@ -61,6 +83,8 @@ task run_belt {
     @belt.advance((now.round() - last_frame.round()).to_int_clamped(0, longest_frame_ms))
     last_frame = now
   }
+
+  save_record()
 
   // The last parcel needs a moment to leave the bench.
   await sleep(1200ms)

@@ -21,6 +21,8 @@ dl { display: block; margin: 0; }
 dl div { display: flex; justify-content: space-between; padding: 0.25rem 0; border-top: 1px dashed #c9b99c; }
 dd { margin: 0; font-weight: 700; }
 
+.row button { flex: auto; height: 2.75rem; }
+
 @media (max-width: 900px) {
   .delivery { grid-template-columns: minmax(0, 1fr); }
 }

@@ -5,6 +5,7 @@ import ../game
 import ../hindsight { best_parcels }
 import ../parcel { Parcel, total_air }
 import ../review { review_for }
+import ../sharing
 import ./doorstep { Doorstep }
 import ./unboxing { Unboxing }
 
@@ -55,6 +56,10 @@ view DeliveryNote(parcels: [Parcel], least_air: Int) {
       <div><dt>"Perfect fits"</dt><dd>{parcels.count(parcel => parcel.air() == 0)}</dd></div>
       <div><dt>"Least air possible"</dt><dd>{least_air}</dd></div>
     </dl>
-    <button on.click={game.reset()}>"Try it again"</button>
+    <div class="row">
+      <button class="primary" on.click={game.go_to_new_order()}>"New order"</button>
+      <button on.click={game.reset()}>"Try it again"</button>
+      <button on.click={sharing.copy_result()}>"Copy result"</button>
+    </div>
   </section>
 }

@@ -1,6 +1,6 @@
-import test_tabs { css, wait }
+import test_tabs { css, open_tab, wait }
 
-import ../playing { careless, flawless, play, start_order_one }
+import ../playing { careless, coming_up, flawless, let_in, play, start_order_one }
 
 with test_tabs
 
@@ -40,4 +40,48 @@ test "the best possible can really be played" {
   play(tab, flawless)
   expect tab.texts(css("h2 strong")) == ["13"] and tab.texts(css(".stars")) == ["★★★★★"]
   expect tab.has_text(css("q"), "Nobody could have packed it better.")
+}
+
+test "the best score is kept for its own order and pace, through a worse game and a reload" {
+  tab = start_order_one()
+  play(tab, flawless)
+  tab.click("Try it again")
+  tab.click("Start the belt")
+  play(tab, careless)
+  tab.reload()
+  expect tab.texts(css("hgroup p")) == ["Order 1 · Your best: 13 air · Today's order"]
+  tab.click("Training")
+  expect tab.texts(css("hgroup p")) == ["Order 1 · Today's order"]
+  tab.click("Weekday")
+  tab.click("Today's order")
+  expect tab.texts(css("hgroup p")) == ["Today's order"]
+}
+
+test "a new order has other goods, and Back abandons it for the one before" {
+  tab = start_order_one()
+  first_goods = coming_up(tab)
+  play(tab, careless)
+  tab.click("New order")
+  expect coming_up(tab) != first_goods
+  tab.press("space")
+  let_in(tab, 2)
+  tab.back()
+  wait(10s)
+  expect coming_up(tab) == first_goods and tab.is_visible("Start the belt")
+}
+
+test "a link with a nonsense order gives today's" {
+  for order in ["", "0", "-4", "duck", "100000000"] {
+    expect open_tab("/?order={order}").texts(css("hgroup p")) == ["Today's order"]
+  }
+}
+
+test "the copied result has a tile for each box, and a link to the order" {
+  tab = start_order_one()
+  play(tab, careless)
+  tab.click("The best possible")
+  tab.click("Copy result")
+  lines = (tab.copied() else "").lines()
+  expect lines[..2] == ["Seal the Box, order 1, Weekday", "🟥🟥🟥🟥🟩 192 air"]
+  expect lines[2].starts_with("http") and lines[2].ends_with("/?order=1")
 }

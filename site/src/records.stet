@@ -1,0 +1,22 @@
+// The least air that this player has shipped, for each order at each pace.
+import json { Json }
+
+import ./belt { Pace }
+
+pub data Records { least_air: Map<Text, Int> = Map() }
+pub Records is Json
+
+fn entry_name(order: Int, pace: Pace) -> Text { "{order} {pace.name}" }
+
+pub fn Records.best(self, order: Int, pace: Pace) -> Int? {
+  @least_air.get(entry_name(order, pace))
+}
+
+pub fn Records.add(edit self, order: Int, pace: Pace, air: Int) {
+  claim @best(order, pace) == min(air, (old self).best(order, pace) else air)
+
+  // No record is ever lost or made worse.
+  claim every name, before in old @least_air { @least_air.get(name) is some(now) and now <= before }
+
+  @least_air[entry_name(order, pace)] = min(air, @best(order, pace) else air)
+}
