@@ -2,6 +2,7 @@ import widgets/toasts
 
 import ./game
 import ./keys
+import ./sound { SoundButton }
 import ./views/delivery { Delivery }
 import ./views/tally { Tally }
 import ./views/warehouse { Warehouse }
@@ -21,6 +22,7 @@ view Masthead() {
       <OrderLine/>
     </hgroup>
     if game.phase != :delivered { <Tally/> }
+    <SoundButton/>
   </header>
 }
 
