@@ -17,11 +17,15 @@
 
 html, body, main { background: #f7eddb; }
 
+.segmented, button:not(.primary, [role="tab"], .segmented *, .toast *) { background: #ead9b9; }
+button:not(.primary, [role="tab"], .segmented *, .toast *):hover { background: #e0caa1; }
+
 main {
   display: grid;
   grid-template-columns: minmax(0, 1fr);
   gap: 0.85rem;
-  max-width: 76rem;
+  /* In a short window the page narrows, so that the warehouse and its button both show. */
+  max-width: clamp(38rem, (100svh - 11rem) * 2.7, 76rem);
   margin: 0 auto;
   padding: 0.85rem clamp(0.6rem, 2vw, 1.5rem) 1.5rem;
   outline: none;

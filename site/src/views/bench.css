@@ -1,4 +1,10 @@
-.bench { grid-area: bench; position: relative; align-self: end; container-type: inline-size; }
+.bench {
+  grid-area: bench;
+  position: relative;
+  align-self: end;
+  container-type: inline-size;
+  background: radial-gradient(closest-side, #fff6d8 30%, #fff6d800);
+}
 svg { display: block; width: 100%; overflow: visible; cursor: pointer; }
 
 .legs { stroke: #5b3d26; stroke-width: 6; }

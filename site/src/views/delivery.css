@@ -11,7 +11,7 @@
   text-align: center;
 }
 
-h2 { margin: 0; font-size: 1.2rem; outline: none; }
+h2 { margin: 0; font: 700 1.2rem/1.3 var(--font-heading); outline: none; }
 h2 strong { display: block; color: var(--air); font-size: 4.8rem; line-height: 1; }
 
 .stars { margin: 0; color: #c98200; font-size: 1.8rem; line-height: 1.2; letter-spacing: 0.1em; }

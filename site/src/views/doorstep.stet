@@ -43,7 +43,7 @@ fn standing_on(box: Stacked, height: Int) -> Text {
 view Delivered(box: Stacked) {
   live carton = box.parcel.carton
   live air = box.parcel.air()
-  live radius = if @carton == :behemoth { 16 } else { 5 }
+  live radius = if @carton == :behemoth { 16 } else { 6 }
 
   <g class="delivered" transform={standing_on(box, box.y)}>
     <SealedCarton carton={@carton}/>

@@ -1,3 +1,5 @@
+.aim { margin: 0; font-size: 0.95rem; color: var(--muted-foreground); text-align: center; }
+
 .primer {
   display: grid;
   grid-template-columns: repeat(auto-fit, minmax(min(18rem, 100%), 1fr));

@@ -1,5 +1,5 @@
 .rack {
-  --square: min(1.2vw, 15px);
+  --square: 1.4cqw;
   grid-area: rack;
   align-self: end;
   display: flex;
@@ -17,7 +17,7 @@ p {
   padding: 0.25em 0;
   background: #4d616b;
   color: var(--paper);
-  font-size: clamp(0.7rem, 1.3vw, 1rem);
+  font-size: max(0.62rem, 1.35cqw);
   line-height: 1.25;
   text-align: center;
   white-space: nowrap;

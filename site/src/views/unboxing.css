@@ -9,6 +9,8 @@
   list-style: none;
 }
 
+.thumbnails { --square: 11px; justify-content: center; }
+
 li { display: grid; justify-items: center; margin: 0; }
 b { color: var(--air); font-size: 0.9rem; }
 b.perfect { color: var(--perfect); }

@@ -2,8 +2,8 @@
 import ../parcel { Parcel }
 import ./parcel_art { ParcelPicture }
 
-pub view Unboxing(parcels: [Parcel]) {
-  <ol class="unboxing">
+pub view Unboxing(parcels: [Parcel], is_small: Bool = false) {
+  <ol class="unboxing" class.thumbnails={is_small}>
     for i, parcel in parcels key i {
       <li>
         <ParcelPicture parcel={parcel}/>

@@ -2,12 +2,11 @@
 .warehouse {
   display: grid;
   grid-template: "bench rack" 1fr "bench conveyor" auto / minmax(0, 160fr) minmax(0, 260fr);
+  container-type: inline-size;
   overflow: hidden;
   border: 3px solid var(--ink);
   border-radius: 18px;
-  background:
-    radial-gradient(circle at 19% 45%, #fff6d8 0, #fff6d800 30%),
-    repeating-linear-gradient(90deg, #cfe3df 0 58px, #c3dad6 58px 62px);
+  background: repeating-linear-gradient(90deg, #cfe3df 0 58px, #c3dad6 58px 62px);
   user-select: none;
   touch-action: manipulation;
   -webkit-tap-highlight-color: transparent;
@@ -25,10 +24,10 @@
 .after { grid-area: after; justify-self: start; }
 .setting { max-width: 22rem; margin: 0; }
 
-.big kbd { margin-left: 0.5rem; border-color: #fff8; background: none; color: inherit; }
+.big kbd { margin-left: 0.5rem; border-color: #fff8; background: none; color: inherit; font-size: 0.8rem; }
 .big {
   grid-area: big;
-  height: 3.9rem;
+  height: min(3.9rem, 12svh);
   border-radius: 16px;
   box-shadow: 0 5px 0 #7e1f18;
   font: 700 1.45rem var(--font-heading);
@@ -36,11 +35,11 @@
 }
 .big:active { translate: 0 4px; box-shadow: 0 1px 0 #7e1f18; }
 
-@media (max-width: 1040px) {
-  .controls { grid-template: "big big" "before after" / 1fr 1fr; }
-  .setting { grid-area: auto / span 2; justify-self: center; text-align: center; }
+@media (max-width: 1040px), (max-height: 560px) {
+  .setting { grid-area: auto / 1 / auto / -1; justify-self: center; text-align: center; }
 }
 
 @media (max-width: 640px) {
+  .controls { grid-template: "big big" "before after" / 1fr 1fr; }
   .warehouse { grid-template: "rack" "bench" "conveyor" / minmax(0, 1fr); }
 }

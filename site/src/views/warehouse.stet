@@ -8,6 +8,7 @@ import ./pace_picker { PacePicker }
 import ./primer { Primer }
 import ./rack { Rack }
 import ./tea_break { TeaBreak }
+import ./unboxing { Unboxing }
 
 pub view Warehouse() {
   <div class="warehouse">
@@ -16,7 +17,11 @@ pub view Warehouse() {
     <Conveyor/>
   </div>
   <Controls/>
-  if game.phase == :ready { <Primer/> }
+  if game.phase == :ready {
+    <Primer/>
+  } else {
+    <div class="wide-only"><Unboxing parcels={game.shift.sealed} is_small={true}/></div>
+  }
   if game.phase == :paused { <TeaBreak/> }
 }
 
