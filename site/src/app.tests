@@ -1,6 +1,6 @@
 import test_tabs { css, open_tab, wait }
 
-import ./playing { coming_up, let_in, on_bench, start_order_one }
+import ./playing { coming_up, let_in, on_bench, open_order_one, start_order_one }
 
 with test_tabs
 
@@ -10,7 +10,7 @@ test "the primer shows gaps, a perfect fit and a disaster" {
 }
 
 test "the first goods can be read before the belt starts, and wait for it" {
-  tab = open_tab("/?order=1")
+  tab = open_order_one()
   wait(10s)
   expect tab.texts(css(".rider text")) == ["3×1", "2×2", "2×1", "5×2", "2×2"]
   expect coming_up(tab).starts_with("Coming up: banana, 3 by 1; alarm clock, 2 by 2;")
@@ -80,7 +80,7 @@ test "the packer warns that the slip is full, and then seals the box that he sho
 }
 
 test "in training, the packer says what one more item would do, and he's right" {
-  tab = open_tab("/?order=1")
+  tab = open_order_one()
   tab.click("Training")
   tab.click("Start the belt")
   let_in(tab, 3)
@@ -90,7 +90,7 @@ test "in training, the packer says what one more item would do, and he's right" 
 }
 
 test "the pace is remembered, and another tab's choice doesn't change a game" {
-  tab = open_tab("/?order=1")
+  tab = open_order_one()
   tab.click("Black Friday")
   tab.reload()
   expect tab.attribute("Black Friday", "aria-pressed") == "true"

@@ -1,11 +1,11 @@
 import test_tabs { css, open_tab, wait }
 
-import ./playing { let_in, on_bench, start_order_one }
+import ./playing { let_in, on_bench, open_order_one, start_order_one }
 
 with test_tabs
 
 test "Space starts the belt, and then seals" {
-  tab = open_tab("/?order=1")
+  tab = open_order_one()
   tab.press("space")
   let_in(tab, 1)
   tab.press("space")

@@ -3,8 +3,16 @@ import test_tabs { BrowserTab, becomes_true, css, open_tab, wait }
 
 // Order 1 begins: banana 3×1, clock 2×2, sardines 2×1, trumpet 5×2, clock 2×2, television 4×3,
 // sunglasses 2×1, lava lamp 1×3, baguette 5×1.
-pub fn start_order_one() -> BrowserTab {
+pub fn open_order_one() -> BrowserTab {
   tab = open_tab("/?order=1")
+
+  // The simulated browser has no sound, and Chromium is far slower.
+  tab.click("Turn the sound off")
+  tab
+}
+
+pub fn start_order_one() -> BrowserTab {
+  tab = open_order_one()
   tab.set_frame_rate(10)
   tab.click("Start the belt")
   tab
