@@ -99,3 +99,9 @@ test "the pace is remembered, and another tab's choice doesn't change a game" {
   wait(4100ms)
   expect tab.texts(css(".slip")) == ["2 of 8 items"]
 }
+
+test "random clicks and keys never break the page" {
+  tab = start_order_one()
+  let_in(tab, 2)
+  tab.run_random_steps(60)
+}

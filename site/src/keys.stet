@@ -15,18 +15,22 @@ pub const during_play: List<Command<Move>> = [
   Command { id: :pause, label: "Pause", keys: "p" },
 ]
 
+const while_paused: List<Command<Move>> = [Command { id: :start, label: "Back to work", keys: "p" }]
+
 var listener = shortcuts.Listener()
 
 live commands: List<Command<Move>> = match game.phase {
   :ready => before_play
   :playing => during_play
-  :paused | :delivered => []
+  :paused => while_paused
+  :delivered => []
 }
 
 pub fn press(event: KeyEvent) {
+  // A key that's held down would seal every item into a box of its own. That goes for Enter too,
+  // which presses the focused button again each time that it repeats.
+  if event.repeat and event.key == "Enter" { event.prevent_default() }
   move = @listener.press(event, @commands) else return
-
-  // A key that's held down would seal every item into a box of its own.
   if event.repeat { return }
 
   match move {

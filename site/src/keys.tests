@@ -61,3 +61,32 @@ test "starting over puts everything back on the belt" {
   wait(10s)
   expect tab.texts(css(".tally dd")) == ["0", "0", "36", "1.0×"] and on_bench(tab) == ""
 }
+
+test "holding Space down seals just once" {
+  tab = start_order_one()
+  let_in(tab, 1)
+  tab.key_down("space")
+  let_in(tab, 1)
+  tab.key_repeat("space")
+  tab.key_up("space")
+  expect tab.texts(css(".tally dd"))[..2] == ["3", "1"] and on_bench(tab) == "Tiddler · 2 air"
+}
+
+test "P ends a pause too, and so does Escape" {
+  tab = start_order_one()
+  for key in ["p", "escape"] {
+    tab.press("p")
+    expect tab.is_visible("Tea break")
+    tab.press(key)
+    expect not tab.is_visible("Tea break")
+  }
+}
+
+test "holding Enter on the button seals just once" {
+  tab = start_order_one()
+  let_in(tab, 1)
+  tab.key_down("enter")
+  let_in(tab, 1)
+  tab.key_repeat("enter")
+  expect tab.texts(css(".tally dd"))[..2] == ["3", "1"]
+}

@@ -7,7 +7,7 @@ pub fn open_order_one() -> BrowserTab {
   tab = open_tab("/?order=1")
 
   // The simulated browser has no sound, and Chromium is far slower.
-  tab.click("Turn the sound off")
+  if tab.is_visible("Turn the sound off") { tab.click("Turn the sound off") }
   tab
 }
 

@@ -65,7 +65,7 @@ view Wall() {
   </pattern>
   <path d="M-1000 -1500h2000V0h-2000z" fill="url(#bricks)"/>
   <path d="M-1000 0h2000v40h-2000z" fill="#8f8a86"/>
-  <path d="M-1000 0h2000v12h-2000z" fill="#b9b3aa"/>
+  <path class="step" d="M-1000 0h2000v12h-2000z" fill="#b9b3aa"/>
 }
 
 view Door() {

@@ -6,7 +6,7 @@ import ../game
 import ../keys
 
 pub view TeaBreak() {
-  <dialog.AlertDialog aria-label="Paused" on.close={game.start()}>
+  <dialog.AlertDialog aria-label="Paused" on.close={game.start()} on.keydown={keys.press(event)}>
     <h2>"Tea break"</h2>
     <p>"The belt has stopped, and will go on from where it was."</p>
     <shortcuts.Sheet commands={keys.during_play} class="wide-only"/>
