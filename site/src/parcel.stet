@@ -1,6 +1,7 @@
 // A parcel is a carton with some items laid out in it. `pack` is the only way to make one, and
 // nothing changes one, so every parcel on the page keeps the rules below.
 import ./cartons { Carton }
+import ./empty_squares { count_empty, each_piece_takes_its_area }
 import ./goods { Item }
 import ./layout { Piece, is_sound }
 import ./packer { arrange }
@@ -39,7 +40,13 @@ pub fn pack(items: [Item]) -> Parcel? {
 }
 
 // The number of empty squares.
-pub fn Parcel.air(self) -> Int { @carton.area() - @pieces.sum(piece => piece.item.area()) }
+pub fn Parcel.air(self) -> Int {
+  claim result == count_empty(@pieces, @carton.width, @carton.height)
+  claim result >= 0
+
+  proof each_piece_takes_its_area(@pieces, @carton)
+  @carton.area() - @pieces.sum(piece => piece.item.area())
+}
 
 // The harm that the layout rules are there to prevent, said square by square.
 pub proof fn nothing_is_crushed_or_sticks_out(parcel: Parcel, x: Int, y: Int) {

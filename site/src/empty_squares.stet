@@ -1,17 +1,9 @@
-// A parcel works out its air by subtracting areas. This proves that it's what you'd get by going
-// through the carton and counting the empty squares. Nothing here is part of the page.
+// A proof that subtracting areas gives the same answer as going through a carton and counting its
+// empty squares. Nothing here is built into the page.
 import ./cartons { Carton }
 import ./layout { Piece, are_apart, is_sound }
-import ./parcel { Parcel }
 
-pub proof fn air_is_the_number_of_empty_squares(parcel: Parcel) {
-  claim parcel.air() == count_empty(parcel.pieces, parcel.carton.width, parcel.carton.height)
-  claim parcel.air() >= 0
-
-  each_piece_takes_its_area(parcel.pieces, parcel.carton)
-}
-
-spec fn count_empty(pieces: [Piece], width: Int, height: Int) -> Int {
+pub spec fn count_empty(pieces: [Piece], width: Int, height: Int) -> Int {
   claim result >= 0
   claim if pieces.is_empty() and width >= 0 and height >= 0 { result == width * height }
 
@@ -32,7 +24,7 @@ spec fn is_empty_square(pieces: [Piece], x: Int, y: Int) -> Bool {
   pieces.count(piece => piece.covers(x, y)) == 0
 }
 
-proof fn each_piece_takes_its_area(pieces: [Piece], carton: Carton) {
+pub proof fn each_piece_takes_its_area(pieces: [Piece], carton: Carton) {
   require is_sound(pieces, carton)
   claim count_empty(pieces, carton.width, carton.height)
     == carton.area() - pieces.sum(piece => piece.item.area())
