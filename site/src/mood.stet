@@ -31,7 +31,7 @@ pub fn remark(shift: Shift, gives_hints: Bool) -> Text {
     :uneasy => ["It's a bit roomy.", "That'll rattle.", "Room for one more?"][turn]
     :aghast => [
       "I can't see the belt.",
-      "My first flat was smaller.",
+      "My first apartment was smaller.",
       "Hello? Hello? There's an echo.",
     ][turn]
   }

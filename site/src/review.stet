@@ -6,7 +6,7 @@ pub table Review | stars: Int | words: Str {
   glowing        | 5          | "I shook every box, and barely heard a thing."
   good           | 4          | "Neatly done. The cat was hoping for more room."
   mixed          | 3          | "It all arrived, though some of it had been for a walk."
-  poor           | 2          | "I found my order in the end. Bring a torch."
+  poor           | 2          | "I found my order in the end. Bring a flashlight."
   scathing       | 1          | "I didn't order this much air, and the cat has sublet a box."
 }
 
