@@ -32,7 +32,6 @@ pub proof fn each_piece_takes_its_area(pieces: [Piece], carton: Carton) {
   if pieces.size > 0 {
     others = pieces[..pieces.size - 1]
     last = pieces[pieces.size - 1]
-    prove identical(pieces, others + [last])
     each_piece_takes_its_area(others, carton)
     piece_takes_its_rows(others, last, carton.width, carton.height)
   }

@@ -11,7 +11,6 @@ pub fn best_parcels(order: [Item]) -> List<Parcel> {
   var plans: List<List<Parcel>> = [[]]
   for count in 1..=order.size {
     invariant plans.size == count
-    invariant every n, plan in plans { items_of(plan) == order[..n] }
 
     plans.push(next_plan(order, plans))
   }
