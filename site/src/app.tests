@@ -33,6 +33,7 @@ test "the button seals the box, and the next item starts another" {
   let_in(tab, 2)
   tab.click("Seal the box")
   expect on_bench(tab) == "" and tab.texts(css(".cost")) == ["+5 air"]
+  expect tab.count(css(".departing .piece")) == 2
   let_in(tab, 1)
   expect on_bench(tab) == "Tiddler · 4 air"
 }

@@ -28,15 +28,17 @@ text { font-weight: 700; text-anchor: middle; dominant-baseline: central; }
 .departing { opacity: 0; }
 
 @media (prefers-reduced-motion: no-preference) {
-  .departing { animation: depart 0.6s ease-in; }
+  .departing { animation: depart 0.8s ease-in; }
+  .lid { animation: close 0.15s 0.15s backwards; }
   .cost { animation: fade 1.4s ease-in, rise 1.4s ease-out; }
 }
 
 @keyframes fade { 0%, 60% { opacity: 1; } }
 @keyframes rise { to { transform: translateY(-24px); } }
+@keyframes close { from { transform: scaleY(0); } }
 @keyframes depart {
-  0% { opacity: 1; transform: scale(1.1, 0.85); }
-  20%, 35% { transform: none; }
+  0%, 38%, 55% { opacity: 1; transform: none; }
+  45% { transform: scale(1.08, 0.88); }
   100% { opacity: 1; transform: translateX(-180px); }
 }
 
