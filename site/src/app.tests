@@ -106,3 +106,8 @@ test "random clicks and keys never break the page" {
   let_in(tab, 2)
   tab.run_random_steps(60)
 }
+
+test "the rack gives each carton's width and height" {
+  expect open_tab("/").texts(css(".rack li"))
+    == ["Tiddler 3×2", "Shoebox 4×3", "Plank 7×2", "Hatbox 5×5", "Behemoth 11×8"]
+}
