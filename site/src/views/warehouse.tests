@@ -1,45 +1,17 @@
 // These measure what Chromium really draws.
-import test_tabs { BoundingBox, BrowserTab, css, wait }
+import test_tabs { BoundingBox, css, wait }
 
 import ../playing { careless, let_in, play, start_order_one }
+import ./measuring { drawn_box, start_without_motion }
 
 with test_tabs
-
-fn start_without_motion() -> BrowserTab {
-  tab = start_order_one()
-  tab.set_reduced_motion(true)
-  tab
-}
-
-// The carton on the bench, a row at a time from the top. Each square has the number of the item
-// that's drawn over it, counted from 1, or a dot if it's empty.
-fn drawn_layout(tab: BrowserTab, columns: Int, rows: Int) -> List<Text> {
-  inside = tab.bounding_box(css(".bench .inside"))
-  pieces = tab.bounding_boxes(css(".bench .wrapper"))
-  List.filled_by(rows, row => {
-    var line = ""
-    for column in 0..columns {
-      x = inside.x + inside.width * (F64(column) + 0.5) / F64(columns)
-      y = inside.y + inside.height * (F64(row) + 0.5) / F64(rows)
-      for i, piece in pieces {
-        if 0.0 < x - piece.x < piece.width and 0.0 < y - piece.y < piece.height {
-          line.add("{i + 1}")
-        }
-      }
-
-      line = line.pad_end(column + 1, fill: '.')
-    }
-
-    line
-  })
-}
 
 test "the bench shows the packer's layout, and shows it again when he rearranges" {
   tab = start_without_motion()
   let_in(tab, 2)
-  expect drawn_layout(tab, 4, 3) == ["..1.", "221.", "221."]
+  expect drawn_box(tab, ".packing").rows == ["..1.", "221.", "221."]
   let_in(tab, 3)
-  expect drawn_layout(tab, 5, 5) == ["33..1", "22551", "22551", "44444", "44444"]
+  expect drawn_box(tab, ".packing").rows == ["33..1", "22551", "22551", "44444", "44444"]
 }
 
 test "an item goes in as it touches the beam, and is the same size in the carton" {
