@@ -1,11 +1,15 @@
 import widgets/toasts
 
+import ./belt { Belt }
 import ./game
 import ./keys
 import ./sound { SoundButton }
 import ./views/delivery { Delivery }
 import ./views/tally { Tally }
 import ./views/warehouse { Warehouse }
+
+// However long the browser stalls, no frame moves the belt by more than a tenth of a second.
+claim before Belt.advance(_, ms) { ms <= 100 }
 
 view Page() {
   <main class="light" on.keydown={keys.press(event)}>

@@ -1,0 +1,66 @@
+import test_tabs { BrowserTab, css, open_blank_tab, open_tab, wait }
+
+import ./playing { coming_up, let_in, on_bench, start_order_one }
+
+with test_tabs
+
+fn open_in_zone(zone: Str) -> BrowserTab {
+  tab = open_blank_tab(browser: zone)
+  tab.set_time_zone(zone)
+  tab.visit("/")
+  tab
+}
+
+fn shows_order(tab: BrowserTab, number: Int) -> Bool {
+  coming_up(tab) == coming_up(open_tab("/?order={number}", browser: "friend"))
+}
+
+// A test's clock starts on 1 March 2027, at 09:00 UTC.
+test "the daily order goes by the date on which the page is loaded" {
+  tab = open_tab("/")
+  expect shows_order(tab, 20270301)
+  wait(14h)
+  tab.reload()
+  expect shows_order(tab, 20270301)
+
+  // Midnight doesn't take an order away from someone who's looking at it.
+  wait(2h)
+  expect shows_order(tab, 20270301)
+  tab.reload()
+  expect shows_order(tab, 20270302) and not shows_order(tab, 20270301)
+}
+
+test "the date is the player's own" {
+  expect shows_order(open_in_zone("Pacific/Honolulu"), 20270228)
+  expect shows_order(open_in_zone("Asia/Tokyo"), 20270301)
+}
+
+test "the link to today's order has today's number" {
+  tab = open_tab("/?order=1")
+  tab.click("Today's order")
+  expect tab.address() == "/?order=20270301"
+}
+
+test "a stalled browser stalls the belt, so the player still has every chance to seal" {
+  tab = start_order_one()
+  let_in(tab, 1)
+
+  // The second item is 3.25 seconds away, and each of these frames counts for a tenth of one.
+  tab.set_frame_rate(1)
+  wait(30s)
+  expect on_bench(tab) == "Tiddler · 3 air"
+  tab.press("space")
+  wait(4s)
+  expect tab.texts(css(".tally dd"))[..3] == ["3", "1", "34"]
+}
+
+test "the belt keeps the same time on a slow screen and a fast one" {
+  tab = start_order_one()
+  tab.set_frame_rate(each(10, 60, 144))
+
+  // The second item arrives after 3.3 and then 3.25 seconds.
+  wait(6400ms)
+  expect tab.texts(css(".slip")) == ["1 of 8 items"]
+  wait(400ms)
+  expect tab.texts(css(".slip")) == ["2 of 8 items"]
+}
