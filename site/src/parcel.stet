@@ -3,7 +3,7 @@
 import ./cartons { Carton }
 import ./empty_squares { count_empty, each_piece_takes_its_area }
 import ./goods { Item }
-import ./layout { Piece, is_sound }
+import ./layout { Piece, can_hold, is_layout }
 import ./packer { arrange }
 
 // The packing slip has this many lines. With no limit, the best play would be never to seal, and
@@ -17,18 +17,30 @@ pub type Parcel {
 }
   claim 1 <= @items.size <= max_items
   // Each item is laid out exactly once, inside the carton and clear of the others.
-  claim is_permutation(@pieces.map(piece => piece.item), @items)
-  claim is_sound(@pieces, @carton)
-  // The packer's method finds no layout in any smaller carton.
+  claim is_layout(@pieces, @items, @carton)
+  // Nobody could get the items into a smaller carton.
   claim every smaller: Carton {
-    if smaller.area() < @carton.area() { arrange(@items, smaller) is none }
+    if smaller.area() < @carton.area() { not can_hold(smaller, @items) }
   }
+
+// The items fit on one packing slip, and in some carton.
+pub spec fn can_travel(items: [Item]) -> Bool {
+  1 <= items.size <= max_items and any carton: Carton { can_hold(carton, items) }
+}
+
+pub proof fn any_good_can_travel_alone(item: Item) {
+  claim can_travel([item])
+
+  prove is_layout([Piece { item, x: 0, y: 0 }], [item], :behemoth)
+  prove can_hold(:behemoth, [item])
+}
 
 // Returns none if the items can't travel together.
 pub fn pack(items: [Item]) -> Parcel? {
   claim if result is some(parcel) { parcel.items == items }
-  claim (result is not none)
-    == (1 <= items.size <= max_items and any carton: Carton { arrange(items, carton) is not none })
+  claim (result is not none) == can_travel(items)
+  claim never panics except ["deep recursion"]
+  claim terminates
 
   if items.is_empty() or items.size > max_items { return none }
 
@@ -63,4 +75,9 @@ pub proof fn nothing_is_crushed_or_sticks_out(parcel: Parcel, x: Int, y: Int) {
   }
 }
 
-pub fn total_air(parcels: [Parcel]) -> Int { parcels.sum(parcel => parcel.air()) }
+pub fn total_air(parcels: [Parcel]) -> Int {
+  claim result
+    == parcels.sum(parcel => count_empty(parcel.pieces, parcel.carton.width, parcel.carton.height))
+
+  parcels.sum(parcel => parcel.air())
+}
