@@ -21,13 +21,28 @@ pub type Belt {
   waited_ms: Int = 0,
   is_hurried: Bool = false,
 }
+  claim 0 <= @waited_ms < @pace.first_gap_ms
 
-pub fn Belt.new(order: [Item], pace: Pace) -> Belt { Belt { shift: Shift(order), pace } }
+pub fn Belt.new(order: [Item], pace: Pace) -> Belt {
+  claim result.shift == Shift(order) and result.pace == pace
+  claim result.waited_ms == 0 and not result.is_hurried
+
+  Belt { shift: Shift(order), pace }
+}
 
 fn Belt.gap_ms(self) -> Int {
+  claim 0 < @pace.last_gap_ms <= result <= @pace.first_gap_ms
+
   arrived = @shift.order.size - @shift.coming.size
   if arrived == 0 { return @pace.first_gap_ms }
   @pace.first_gap_ms - (@pace.first_gap_ms - @pace.last_gap_ms) * arrived / @shift.order.size
+}
+
+// An order has 36 items. With thousands, two gaps in a row could round to the same millisecond.
+pub proof fn speeds_up_with_every_item(earlier: Belt, later: Belt) {
+  require earlier.pace == later.pace, earlier.shift.order == later.shift.order
+  require earlier.shift.order.size <= 1000
+  claim if later.shift.coming.size < earlier.shift.coming.size { later.gap_ms() < earlier.gap_ms() }
 }
 
 // How much faster it's running than it did at the start.
@@ -40,7 +55,24 @@ pub fn Belt.distance(self) -> F64 {
 
 // Runs the belt for one frame. One gap after the last item, the packer seals what's left.
 pub fn Belt.advance(edit self, ms: Size) {
-  claim @shift.order == old @shift.order
+  spec waited = old @waited_ms + ms * (if old @is_hurried { hurry_factor } else { 1 })
+  claim @shift.order == old @shift.order and @pace == old @pace
+
+  // Nothing happens until the gap is up. Then the belt moves on, and a whole new gap begins.
+  claim if waited < (old self).gap_ms() {
+    @shift == old @shift and @waited_ms == waited and @is_hurried == old @is_hurried
+  } else {
+    @waited_ms == 0
+      and not @is_hurried
+      and if (old @shift.coming).is_empty() {
+        @shift.is_over()
+      } else {
+        @shift.coming == (old @shift.coming)[1..]
+      }
+  }
+
+  // The packer never takes the choice from the player while the next item could still join.
+  claim if (old @shift).can_next_join() { @shift.sealed == old @shift.sealed }
 
   // However long the frame, at most one item arrives, and the only parcel that can be sealed is the
   // one that was on show before it. So no layout is skipped, or sealed unseen.
@@ -48,8 +80,14 @@ pub fn Belt.advance(edit self, ms: Size) {
   claim @shift.sealed == old @shift.sealed
     or ((old @shift.open) is some(shown) and @shift.sealed == old @shift.sealed + [shown])
 
-  @waited_ms += if @is_hurried { ms * hurry_factor } else { ms }
-  if @waited_ms < @gap_ms() { return }
+  claim never panics except ["deep recursion"]
+  claim terminates
+
+  waited_ms = @waited_ms + (if @is_hurried { ms * hurry_factor } else { ms })
+  if waited_ms < @gap_ms() {
+    @waited_ms = waited_ms
+    return
+  }
 
   @waited_ms = 0
   @is_hurried = false
@@ -57,6 +95,23 @@ pub fn Belt.advance(edit self, ms: Size) {
 }
 
 // Runs the belt flat out until the next item has arrived.
-pub fn Belt.hurry(edit self) { @is_hurried = true }
+pub fn Belt.hurry(edit self) {
+  claim identical(self, Belt { ..old self, is_hurried: true })
 
-pub fn Belt.seal(edit self) { @shift.seal() }
+  @is_hurried = true
+}
+
+// The player's press ships the parcel that's on show, and neither holds up the belt nor moves it
+// on.
+pub fn Belt.seal(edit self) {
+  claim identical(self, Belt { ..old self, shift: @shift })
+  claim @shift.order == old @shift.order and @shift.coming == old @shift.coming
+  claim @shift.open is none
+  claim if (old @shift.open) is some(shown) {
+    @shift.sealed == old @shift.sealed + [shown]
+  } else {
+    @shift.sealed == old @shift.sealed
+  }
+
+  @shift.seal()
+}

@@ -1,6 +1,6 @@
 // One order's way from the belt into sealed parcels. It knows nothing about time.
 import ./goods { Item }
-import ./parcel { Parcel, pack }
+import ./parcel { Parcel, any_good_can_travel_alone, can_travel, pack }
 
 pub type Shift {
   pub readonly order: List<Item>,
@@ -13,12 +13,13 @@ pub type Shift {
 
 pub spec fn items_of(parcels: [Parcel]) -> [Item] { parcels.flat_map(parcel => parcel.items) }
 
-spec fn items_in(open: Parcel?) -> [Item] {
+pub spec fn items_in(open: Parcel?) -> [Item] {
   if open is some(parcel) { parcel.items } else { [] }
 }
 
 pub fn Shift.new(order: [Item]) -> Shift {
   claim result.order == order and result.coming == order
+  claim result.sealed.is_empty() and result.open is none
 
   Shift { order, coming: order }
 }
@@ -29,8 +30,16 @@ pub fn Shift.is_over(self) -> Bool {
   @coming.is_empty() and @open is none
 }
 
+// There's a next item, and the slip and some carton have room for it beside those on the bench.
+pub spec fn Shift.can_next_join(self) -> Bool {
+  not @coming.is_empty() and can_travel(items_in(@open) + [@coming[0]])
+}
+
 // The open parcel as it would be with the next item. It's none if that item can't join it.
 pub fn Shift.with_next(self) -> Parcel? {
+  claim (result is not none) == @can_next_join()
+  claim if result is some(joined) { joined.items == items_in(@open) + [@coming[0]] }
+
   next = try @coming.first()
   if @open is some(parcel) { pack(parcel.items + [next]) } else { pack([next]) }
 }
@@ -39,12 +48,19 @@ pub fn Shift.with_next(self) -> Parcel? {
 pub fn Shift.receive(edit self) {
   require not @coming.is_empty()
   claim @order == old @order and @coming == (old @coming)[1..] and @open is not none
-  claim if (old self).with_next() is some(joined) {
-    @open == joined and @sealed == old @sealed
-  } else if (old @open) is some(shown) {
-    @sealed == old @sealed + [shown]
+  claim if (old self).can_next_join() {
+    @sealed == old @sealed and items_in(@open) == items_in(old @open) + [(old @coming)[0]]
+  } else {
+    (old @open) is some(shown)
+      and @sealed == old @sealed + [shown]
+      and items_in(@open) == [(old @coming)[0]]
   }
 
+  // So the packer's hints come true.
+  claim if (old self).with_next() is some(joined) { @open == joined }
+  claim never panics except ["deep recursion"]
+
+  proof any_good_can_travel_alone(@coming[0])
   if @with_next() is some(joined) {
     @open = joined
   } else {
