@@ -1,16 +1,20 @@
 // What a player who could see the whole belt would have shipped, with the same packer.
 import ./goods { Item }
-import ./parcel { Parcel, max_items, pack, total_air }
-import ./shift { items_of }
+import ./layout { can_hold }
+import ./parcel { Parcel, any_good_can_travel_alone, can_travel, max_items, pack, total_air }
+import ./shift { Shift, items_of }
 
 // The parcels with the least air, and of those the fewest.
 pub fn best_parcels(order: [Item]) -> List<Parcel> {
-  claim items_of(result) == order
+  claim is_best(result, order)
+  claim never panics except ["deep recursion"]
+  claim terminates
 
   // plans[n] is the best way to ship the first n items.
   var plans: List<List<Parcel>> = [[]]
   for count in 1..=order.size {
     invariant plans.size == count
+    invariant every n, plan in plans { is_best(plan, order[..n]) }
 
     plans.push(next_plan(order, plans))
   }
@@ -18,18 +22,96 @@ pub fn best_parcels(order: [Item]) -> List<Parcel> {
   plans[order.size]
 }
 
+// So the review is never of a negative amount of air, however the player pressed.
+pub proof fn no_player_does_better(played: Shift) {
+  claim if played.is_over() {
+    total_air(best_parcels(played.order)) <= total_air(played.sealed)
+  }
+}
+
 // Tries each parcel that could come last, after the best plan for the items before it.
 fn next_plan(order: [Item], plans: [List<Parcel>]) -> List<Parcel> {
-  proved require plans.size <= order.size
-  proved require every n, plan in plans { items_of(plan) == order[..n] }
-  claim items_of(result) == order[..plans.size]
+  proved require 1 <= plans.size <= order.size
+  proved require every n, plan in plans { is_best(plan, order[..n]) }
+  claim is_best(result, order[..plans.size])
+
+  proof any_good_can_travel_alone(order[plans.size - 1])
+  prove can_travel(order[plans.size - 1..plans.size])
 
   var choices = List<List<Parcel>>()
   for first in max(0, plans.size - max_items)..plans.size {
+    invariant first < plans.size or not choices.is_empty()
     invariant every plan in choices { items_of(plan) == order[..plans.size] }
+    invariant every other: List<Parcel> {
+      if items_of(other) == order[..plans.size]
+          and other.last() is some(end)
+          and plans.size - end.items.size < first {
+        any plan in choices { is_as_good(plan, other) }
+      }
+    }
 
-    if pack(order[first..plans.size]) is some(last) { choices.push(plans[first] + [last]) }
+    if pack(order[first..plans.size]) is some(last) {
+      prove every other: List<Parcel> {
+        if items_of(other) == order[..plans.size]
+            and other.last() is some(end)
+            and plans.size - end.items.size == first {
+          is_as_good(plans[first] + [last], other)
+        }
+      } by {
+        best_then_last(plans[first], last, other, order[..plans.size], first)
+      }
+
+      choices.push(plans[first] + [last])
+    }
   }
 
   choices.min_by(plan => (total_air(plan), plan.size)) else panic("any good can travel alone")
+}
+
+spec fn air_in(parcels: [Parcel]) -> Int { parcels.sum(parcel => parcel.air()) }
+
+spec fn is_as_good(plan: [Parcel], other: [Parcel]) -> Bool {
+  air_in(plan) < air_in(other) or (air_in(plan) == air_in(other) and plan.size <= other.size)
+}
+
+// No other way to ship the same items in the same order has less air, or as little in fewer boxes.
+spec fn is_best(plan: [Parcel], items: [Item]) -> Bool {
+  items_of(plan) == items and every other: List<Parcel> {
+    if items_of(other) == items { is_as_good(plan, other) }
+  }
+}
+
+proof fn same_items_same_air(one: Parcel, other: Parcel) {
+  require one.items == other.items
+  claim one.air() == other.air()
+
+  prove can_hold(one.carton, one.items) and can_hold(other.carton, other.items)
+
+  permutation_sum(one.pieces.map(piece => piece.item), one.items, item => item.area())
+  permutation_sum(other.pieces.map(piece => piece.item), other.items, item => item.area())
+}
+
+// A plan that ends with the same items as `last` can't have shipped the earlier ones any better.
+proof fn best_then_last(
+  best: [Parcel],
+  last: Parcel,
+  other: List<Parcel>,
+  items: [Item],
+  first: Int,
+) {
+  require 0 <= first <= items.size
+  require is_best(best, items[..first]), last.items == items[first..]
+  require items_of(other) == items,
+    other.size > 0,
+    other[other.size - 1].items.size == last.items.size
+  claim is_as_good(best + [last], other)
+
+  start = other[..other.size - 1]
+  end = other[other.size - 1]
+  prove other == start + [end]
+  prove items_of(other) == items_of(start) + end.items
+  prove items_of(start) == items[..first]
+  prove end.items == last.items
+  prove is_as_good(best, start)
+  same_items_same_air(last, end)
 }

@@ -35,3 +35,15 @@ test "it will use all eight lines of the slip" {
   order = numbered([:die, :battery, :die, :battery, :sardines, :sardines, :sardines, :plunger])
   expect best_parcels(order).map(parcel => parcel.air()) == [0]
 }
+
+test "a player who seals in the same places ships the very same boxes" (number: OrderNumber) {
+  order = orders.items_for(number)
+  best = best_parcels(order)
+  var played = Shift(order)
+  for parcel in best {
+    for _ in parcel.items { played.receive() }
+    played.seal()
+  }
+
+  expect played.is_over() and played.sealed == best
+}

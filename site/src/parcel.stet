@@ -78,6 +78,7 @@ pub proof fn nothing_is_crushed_or_sticks_out(parcel: Parcel, x: Int, y: Int) {
 pub fn total_air(parcels: [Parcel]) -> Int {
   claim result
     == parcels.sum(parcel => count_empty(parcel.pieces, parcel.carton.width, parcel.carton.height))
+  claim never panics
 
   parcels.sum(parcel => parcel.air())
 }
