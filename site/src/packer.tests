@@ -79,3 +79,15 @@ test "he finds a layout just when the slow model says that there is one" (offere
     }
   }
 }
+
+test "he and the slow model agree on the Behemoth, even when it's filled to the last square" {
+  largest: List<Good> = [
+    :television, :television, :trumpet, :trumpet, :dartboard, :dartboard, :boombox, :boombox,
+  ]
+
+  expect fits(largest, :behemoth) and can_fill(largest, :behemoth, Set(), 10)
+
+  exact = List.filled(4, Good.television) + [:dartboard, :dartboard, :toaster, :boombox, :boombox]
+  expect fits(exact, :behemoth) and can_fill(exact, :behemoth, Set(), 0)
+  expect not fits(exact + [:die], :behemoth)
+}
