@@ -1,6 +1,6 @@
 import test_tabs { BrowserTab, css, open_blank_tab, open_tab, wait }
 
-import ./playing { coming_up, let_in, on_bench, start_order_one }
+import ./playing { careless, coming_up, let_in, on_bench, open_order_one, play, start_order_one }
 
 with test_tabs
 
@@ -63,4 +63,38 @@ test "the belt keeps the same time on a slow screen and a fast one" {
   expect tab.texts(css(".slip")) == ["1 of 8 items"]
   wait(400ms)
   expect tab.texts(css(".slip")) == ["2 of 8 items"]
+}
+
+fn start_order(number: Int) -> BrowserTab {
+  tab = open_tab("/?order={number}")
+  tab.set_frame_rate(10)
+  tab.click("Start the belt")
+  tab
+}
+
+test "three tabs that finish together each keep their record" {
+  _ = open_order_one()
+  tabs = [start_order(1), start_order(2), start_order(3)]
+  wait(100s)
+  for i, tab in tabs {
+    air = tab.texts(css("h2 strong"))[0]
+    tab.reload()
+    expect tab.texts(css("hgroup p")) == ["Order {i + 1} · Your best: {air} air · Today's order"]
+  }
+}
+
+test "a game is delivered even if what's stored is damaged, or nothing more can be" {
+  tab = open_order_one()
+  if each(false, true) {
+    tab.set_storage_full(true)
+  } else {
+    tab.store(:local, "records", "[oops")
+    tab.store(:local, "pace", `"sunday"`)
+    tab.reload()
+  }
+
+  tab.set_frame_rate(10)
+  tab.click("Start the belt")
+  play(tab, careless)
+  expect tab.texts(css("h2 strong")) == ["192"]
 }

@@ -18,5 +18,14 @@ pub fn Records.add(edit self, order: Int, pace: Pace, air: Int) {
   // No record is ever lost or made worse.
   claim every name, before in old @least_air { @least_air.get(name) is some(now) and now <= before }
 
+  // A score counts only for its own order and pace.
+  claim every other_order: Int {
+    every other_pace: Pace {
+      if other_order != order or other_pace != pace {
+        @best(other_order, other_pace) == (old self).best(other_order, other_pace)
+      }
+    }
+  }
+
   @least_air[entry_name(order, pace)] = min(air, @best(order, pace) else air)
 }
