@@ -49,7 +49,7 @@ pub fn drawn_box(tab: BrowserTab, selector: Str) -> DrawnBox {
   DrawnBox { goods, rows: lines }
 }
 
-fn in_squares(tab: BrowserTab, target: Str, attribute: Str) -> Int {
+pub fn in_squares(tab: BrowserTab, target: Str, attribute: Str) -> Int {
   length = tab.attribute(target, attribute)?.to_int() else panic("it has no {attribute}")
   length / square
 }

@@ -1,8 +1,10 @@
 // These measure what Chromium really draws.
 import test_tabs { BoundingBox, css, wait }
 
-import ../playing { careless, let_in, play, start_order_one }
-import ./measuring { drawn_box, start_without_motion }
+import ../hindsight { best_parcels }
+import ../orders
+import ../playing { careless, coming_up, flawless, let_in, play, start_order_one }
+import ./measuring { drawn_box, in_squares, start_without_motion }
 
 with test_tabs
 
@@ -49,6 +51,38 @@ test "the whole pile is in the picture, on the ground, with no box through anoth
 
     expect (boxes[0].y + boxes[0].height - tab.bounding_box(css(".step")).y).abs() < 2.0
   }
+}
+
+test "each sticker in the pile is on a box of its own carton's size" {
+  tab = start_order_one()
+  play(tab, flawless)
+  drawn = List.filled_by(flawless.size, i => {
+    box = ".doorstep > :nth-child({i + 1} of .dropped)"
+    walls = css("{box} .walls")
+    size = "{in_squares(tab, walls, "width")}×{in_squares(tab, walls, "height")}"
+    "{size} {tab.texts(css("{box} .sticker"))[0]}"
+  })
+
+  packed = best_parcels(orders.items_for(1))
+    .map(parcel => "{parcel.carton.width}×{parcel.carton.height} {parcel.air()}")
+  expect drawn.sorted() == packed.sorted()
+}
+
+test "the goods on the belt are the next five, all through an order" {
+  tab = start_order_one()
+  order = orders.items_for(1)
+  for arrived in 0..order.size {
+    for i, item in order[arrived..min(arrived + 5, order.size)] {
+      rider = ".rider:nth-child({i + 1})"
+      expect tab.attribute(css("{rider} .wrapper"), "data-good") == item.good.name
+      expect tab.texts(css("{rider} text")) == ["{item.good.width}×{item.good.height}"]
+    }
+
+    tab.press("left")
+    let_in(tab, 1)
+  }
+
+  expect coming_up(tab) == "The belt is empty" and tab.count(css(".rider")) == 0
 }
 
 test "a phone shows the belt and the button together" {
