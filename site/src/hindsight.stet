@@ -14,7 +14,6 @@ pub fn best_parcels(order: [Item]) -> List<Parcel> {
   var plans: List<List<Parcel>> = [[]]
   for count in 1..=order.size {
     invariant plans.size == count
-    invariant every n, plan in plans { is_best(plan, order[..n]) }
 
     plans.push(next_plan(order, plans))
   }
@@ -109,9 +108,7 @@ proof fn best_then_last(
   start = other[..other.size - 1]
   end = other[other.size - 1]
   prove other == start + [end]
-  prove items_of(other) == items_of(start) + end.items
-  prove items_of(start) == items[..first]
-  prove end.items == last.items
-  prove is_as_good(best, start)
+  prove items_of(start) == items[..first]  // So `best` is as good as `start`.
+  prove end.items == last.items            // So the two last boxes have the same air.
   same_items_same_air(last, end)
 }

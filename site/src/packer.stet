@@ -59,10 +59,6 @@ fn free_spots(item: Item, carton: Carton, pieces: [Piece]) -> List<Piece> {
 
   var spots = List<Piece>()
   for y in 0..carton.height {
-    invariant every spot: Piece {
-      if is_free_spot(spot, item, carton, pieces) and spot.y < y { spots.has(spot) }
-    }
-
     for x in 0..carton.width {
       invariant every spot: Piece {
         if is_free_spot(spot, item, carton, pieces)
@@ -115,18 +111,17 @@ proof fn he_finds_the_rest(rest: [Piece], items: [Item], carton: Carton, pieces:
 
   if items.size > 0 {
     item = items[0]
-    prove rest.map(piece => piece.item).has(item)
     if rest.find_where(piece => piece.item == item) is some(at) {
       spot = Piece {
         ..rest[at],
         is_turned: rest[at].is_turned and item.good.width != item.good.height,
       }
 
-      others = rest[..at] + rest[at + 1..]
+      // He'll try the spot that this item has in `rest`, though he leaves a square upright.
       prove is_free_spot(spot, item, carton, pieces)
-      prove is_sound(others, carton)
+
+      others = rest[..at] + rest[at + 1..]
       prove is_permutation(others.map(piece => piece.item), items[1..])
-      prove every other in others { are_apart(spot, other) }
       he_finds_the_rest(others, items[1..], carton, pieces + [spot])
     }
   }

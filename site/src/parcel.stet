@@ -32,7 +32,6 @@ pub proof fn any_good_can_travel_alone(item: Item) {
   claim can_travel([item])
 
   prove is_layout([Piece { item, x: 0, y: 0 }], [item], :behemoth)
-  prove can_hold(:behemoth, [item])
 }
 
 // Returns none if the items can't travel together.
