@@ -111,3 +111,20 @@ test "the rack gives each carton's width and height" {
   expect open_tab("/").texts(css(".rack li"))
     == ["Tiddler 3×2", "Shoebox 4×3", "Plank 7×2", "Hatbox 5×5", "Behemoth 11×8"]
 }
+
+test "a screen reader is told what's in the box" {
+  tab = start_order_one()
+  expect tab.name_of(css(".bench svg")) == "The bench is empty"
+  let_in(tab, 2)
+  expect tab.name_of(css(".bench svg")) == "Shoebox with banana, alarm clock and 5 squares of air"
+}
+
+test "the carton is ruled into whole squares, each with a bubble for its air" {
+  tab = start_order_one()
+  let_in(tab, 1)
+  for part in [".grid", ".bubbles"] {
+    path = tab.attribute(css(".packing {part}"), "d") else panic("it's a path")
+    corners = path.split('M').list()[1..].map(shape => Text(shape.cut('h').0.cut('m').0))
+    expect corners == ["0 0", "10 0", "20 0", "0 10", "10 10", "20 10"]
+  }
+}

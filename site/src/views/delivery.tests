@@ -85,3 +85,25 @@ test "the copied result has a tile for each box, and a link to the order" {
   expect lines[..2] == ["Seal the Box, order 1, Weekday", "🟥🟥🟥🟥🟩 192 air"]
   expect lines[2].starts_with("http") and lines[2].ends_with("/?order=1")
 }
+
+test "the review counts only the air that could have been avoided" {
+  tab = start_order_one()
+
+  // This is flawless, except that the sunglasses and the lava lamp travel apart.
+  play(tab, flawless[..2] + [1, 1] + flawless[3..])
+  expect tab.texts(css("h2 strong")) == ["19"] and tab.texts(css(".stars")) == ["★★★★★"]
+  expect tab.texts(css("q")) == ["I shook every box, and barely heard a thing."]
+}
+
+test "nothing can pause the last box on its way to the door" {
+  tab = start_order_one()
+  for _ in 0..36 {
+    tab.press("left")
+    let_in(tab, 1)
+  }
+
+  tab.press("space")
+  tab.press("p")
+  wait(2s)
+  expect tab.texts(css("h2 strong")) == ["192"]
+}
