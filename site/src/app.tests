@@ -128,3 +128,15 @@ test "the carton is ruled into whole squares, each with a bubble for its air" {
     expect corners == ["0 0", "10 0", "20 0", "0 10", "10 10", "20 10"]
   }
 }
+
+test "a click that begins just before the television arrives keeps it out" {
+  tab = start_order_one()
+  let_in(tab, 5)
+  wait(2900ms)
+  expect on_bench(tab) == "Hatbox · 2 air"
+  tab.hover("Seal the box")
+  tab.pointer_down()
+  wait(200ms)
+  tab.pointer_up()
+  expect tab.texts(css(".tally dd"))[..3] == ["2", "1", "30"]
+}
