@@ -8,8 +8,8 @@ import ./parcel_art { OpenParcel, SealedCarton, describe }
 pub view Bench() {
   live label = if game.shift.open is some(parcel) { describe(parcel) } else { "The bench is empty" }
 
-  // The click is only a shortcut for the button below.
-  <div class="bench" role="presentation" on.click={game.seal()}>
+  // This is only a shortcut for the button below, and like that it acts as the pointer goes down.
+  <div class="bench" role="presentation" on.pointerdown={if event.button == 0 { game.seal() }}>
     <svg viewBox="-80 -135 160 160" role="img" aria-label={@label}>
       <Packer mood={mood_about(game.shift.open)} holding={game.shift.open?.carton}/>
       <path class="legs" d="M-60 8v17M60 8v17"/>

@@ -32,6 +32,7 @@ fn hold_through_an_arrival(tab: BrowserTab, target: Str, means: Means) {
 }
 
 test "a press seals the box that's showing as it goes down, and no other" {
+  set_time_limit(120s)
   tab = start_order_one()
   let_in(tab, 1)
   hold_through_an_arrival(

@@ -37,14 +37,26 @@ view Controls() {
       <button class="before" on.click={game.pause()}>
         <Icon name={icons.pause}/>"Pause" <Key name="P"/>
       </button>
-      <button class="primary big" autofocus on.click={game.seal()}>
+      <TimedButton class="primary big" autofocus on.press={game.seal()}>
         "Seal the box" <Key name="Space"/>
-      </button>
-      <button class="after" on.click={game.hurry()}>
+      </TimedButton>
+      <TimedButton class="after" on.press={game.hurry()}>
         <Icon name={icons.rewind}/>"Hurry" <Key name="←"/>
-      </button>
+      </TimedButton>
     }
   </div>
+}
+
+// A click comes when the pointer lets go, and by then another item may have arrived. So this acts
+// as the pointer goes down, and on a click only if no pointer made it, as when Enter is pressed.
+view TimedButton(children: view(), on.press, ...button) {
+  <button
+    on.pointerdown={if event.button == 0 { on.press() }}
+    on.click={if event.click_count == 0 { on.press() }}
+    ...
+  >
+    children()
+  </button>
 }
 
 view Key(name: Str) {
