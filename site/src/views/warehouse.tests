@@ -94,3 +94,19 @@ test "a phone shows the belt and the button together" {
     expect not tab.overflows_horizontally(css("html"))
   }
 }
+
+test "a small phone on its side shows the open box while the button is in reach" {
+  tab = start_without_motion()
+  tab.resize(640, 280)
+  let_in(tab, 6)
+  tab.hover("Seal the box")
+  expect tab.bounding_box(css(".packing .inside")).y >= 0.0
+}
+
+test "a phone on its side shows the pile when it's delivered" {
+  set_time_limit(120s)
+  tab = start_without_motion()
+  tab.resize(844, 390)
+  play(tab, careless)
+  expect tab.bounding_boxes(css(".delivered .walls")).all(box => box.y >= 0.0)
+}
