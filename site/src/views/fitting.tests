@@ -1,0 +1,46 @@
+// What a player needs to see at once fits in the window, whatever its shape.
+import test_tabs { BrowserTab, css }
+
+import ../playing { careless, let_in, play }
+import ./measuring { start_without_motion }
+
+with test_tabs
+
+// From the smallest phone, less the browser's bars, to a desktop. Some are just either side of a
+// width at which the layout changes.
+fn windows() -> List<(Int, Int)> {
+  [320, 360, 412, 480, 568, 640, 641, 740, 900, 901, 1280]
+    .flat_map(width => [280, 360, 450, 500, 560, 640, 800, 920].map(height => (width, height)))
+    .filter(((width, height)) => max(width, height) >= 480)
+}
+
+fn windows_too_small_for(tab: BrowserTab, selector: Str) -> List<(Int, Int)> {
+  var too_small = List<(Int, Int)>()
+  for (width, height) in windows() {
+    tab.resize(width, height)
+    parts = tab.bounding_boxes(css(selector))
+    is_in_view = parts.all(part => {
+      0.0 <= part.x
+        and part.x + part.width <= F64(width)
+        and parts.all(other => other.y + other.height - part.y <= F64(height))
+    })
+
+    if not is_in_view { too_small.push((width, height)) }
+  }
+
+  too_small
+}
+
+test "the cartons, the packer's words, the open box, the belt and the button show together" {
+  set_time_limit(120s)
+  tab = start_without_motion()
+  let_in(tab, 8)
+  expect windows_too_small_for(tab, ".rack li, .remark, .packing .walls, .conveyor, .big") == []
+}
+
+test "the pile and its total of air show together" {
+  set_time_limit(120s)
+  tab = start_without_motion()
+  play(tab, careless)
+  expect windows_too_small_for(tab, ".delivered .walls, .note h2") == []
+}
