@@ -70,7 +70,7 @@ text { font-weight: 700; text-anchor: middle; dominant-baseline: central; }
 }
 
 /* On a phone the bench gives up what room it must, so that the button stays on the screen. */
-@media (max-width: 640px) {
+@media (max-width: 640px) and (orientation: portrait) {
   .bench { justify-self: center; width: clamp(12rem, 100svh - 27rem, 100%); margin-bottom: -4%; }
   .legs { display: none; }
   .remark { top: 2cqw; font-size: max(3.9cqw, 0.8rem); }

@@ -23,6 +23,6 @@ dd { margin: 0; font-weight: 700; }
 
 .row button { flex: auto; height: 2.75rem; }
 
-@media (max-width: 900px) {
+@media (max-width: 900px) and (orientation: portrait) {
   .delivery { grid-template-columns: minmax(0, 1fr); }
 }

@@ -26,6 +26,10 @@ p {
 [aria-current="true"] p { background: #ffd23f; color: var(--ink); }
 
 @media (max-width: 640px) {
+  b { display: block; }
+}
+
+@media (max-width: 640px) and (orientation: portrait) {
   .rack { --square: 1.5vw; margin: 0.2rem 0 0; }
-  b { display: block; font-size: 0.85rem; }
+  b { font-size: 0.85rem; }
 }

@@ -39,7 +39,8 @@
   .setting { grid-area: auto / 1 / auto / -1; justify-self: center; text-align: center; }
 }
 
-@media (max-width: 640px) {
+/* Only an upright phone has the height for these to go one above another. */
+@media (max-width: 640px) and (orientation: portrait) {
   .controls { grid-template: "big big" "before after" / 1fr 1fr; }
   .warehouse { grid-template: "rack" "bench" "conveyor" / minmax(0, 1fr); }
 }
