@@ -30,6 +30,14 @@ test "the daily order goes by the date on which the page is loaded" {
   expect shows_order(tab, 20270302) and not shows_order(tab, 20270301)
 }
 
+test "a tab that's left open overnight stops calling its order today's" {
+  tab = open_tab("/")
+  wait(24h)
+  expect tab.texts(css("hgroup p")) == ["Order 20270301 · Today's order"]
+  tab.click("Today's order")
+  expect shows_order(tab, 20270302) and tab.texts(css("hgroup p")) == ["Today's order"]
+}
+
 test "the date is the player's own" {
   expect shows_order(open_in_zone("Pacific/Honolulu"), 20270228)
   expect shows_order(open_in_zone("Asia/Tokyo"), 20270301)
