@@ -38,6 +38,33 @@ test "a tab that's left open overnight stops calling its order today's" {
   expect shows_order(tab, 20270302) and tab.texts(css("hgroup p")) == ["Today's order"]
 }
 
+test "however long a tab has been open, today's order is the one that a new visitor gets" {
+  tab = open_tab(each("/", "/?order=1", "/?order=20270301", "/?order=20270302"))
+  goods = coming_up(tab)
+  is_hidden = each(false, true)
+  if is_hidden { tab.hide() }
+
+  // These end just before midnight, just after it, and two days later.
+  wait(each(14h + 58m, 15h + 1m, 64h))
+  if is_hidden { tab.show() }
+  expect coming_up(tab) == goods
+
+  if tab.count(css("hgroup a")) == 1 { tab.click("Today's order") }
+  expect tab.texts(css("hgroup p")) == ["Today's order"]
+  expect coming_up(tab) == coming_up(open_tab("/", browser: "friend"))
+}
+
+test "a game that's played across midnight goes on, and counts for the order that it began with" {
+  tab = open_order_one()
+  tab.visit("/")
+  wait(14h + 59m + 45s)
+  tab.set_frame_rate(10)
+  tab.click("Start the belt")
+  wait(100s)
+  air = tab.texts(css("h2 strong"))[0]
+  expect tab.texts(css("hgroup p")) == ["Order 20270301 · Your best: {air} air · Today's order"]
+}
+
 test "the date is the player's own" {
   expect shows_order(open_in_zone("Pacific/Honolulu"), 20270228)
   expect shows_order(open_in_zone("Asia/Tokyo"), 20270301)
