@@ -13,8 +13,11 @@ const longest_frame_ms = 100
 
 pub type Phase = ready | playing | paused | delivered
 
-pub var todays_number: OrderNumber = locale.local_date(Clock.now()).map(orders.number_on) else 1
-pub live order_number = orders.read_number(router.query("order") else "") else @todays_number
+pub var todays_number = number_for_today()
+
+// This stays as it was when the page loaded, so that midnight takes nobody's game away.
+var default_number = @todays_number
+pub live order_number = orders.read_number(router.query("order") else "") else @default_number
 
 live usual_pace = storage.slot("pace", Pace.weekday)
 live saved_records = storage.slot("records", Records {})
@@ -60,6 +63,23 @@ task follow_address {
   restart on @order_number
 
   reset()
+}
+
+fn number_for_today() -> OrderNumber { locale.local_date(Clock.now()).map(orders.number_on) else 1 }
+
+task follow_date {
+  loop {
+    await sleep(1m)
+    @todays_number = number_for_today()
+  }
+}
+
+// Timers stand still while a device sleeps.
+task check_date_on_return {
+  loop {
+    await Window.wait_for(["focus", "visibilitychange"])
+    @todays_number = number_for_today()
+  }
 }
 
 fn save_record() {

@@ -54,6 +54,16 @@ test "however long a tab has been open, today's order is the one that a new visi
   expect coming_up(tab) == coming_up(open_tab("/", browser: "friend"))
 }
 
+test "coming back to a tab checks the date at once" {
+  tab = open_tab("/")
+  wait(14h + 59m + 50s)
+  tab.reload()  // So that its next regular check is 50 seconds after midnight.
+  tab.hide()
+  wait(20s)
+  tab.show()
+  expect tab.texts(css("hgroup p")) == ["Order 20270301 · Today's order"]
+}
+
 test "a game that's played across midnight goes on, and counts for the order that it began with" {
   tab = open_order_one()
   tab.visit("/")
