@@ -10,6 +10,7 @@ import ./views/warehouse { Warehouse }
 
 // However long the browser stalls, no frame moves the belt by more than a tenth of a second.
 claim before Belt.advance(_, ms) { ms <= 100 }
+claim never uses Belt.advance except [game.run_until_over]
 
 view Page() {
   <main class="light" on.keydown={keys.press(event)}>

@@ -94,8 +94,11 @@ task pause_when_away {
   }
 }
 
-task run_belt {
-  run while @phase == :playing
+fn run_until_over() {
+  // The belt moves once in a frame, so it can't make up for a stall in many small steps.
+  claim before Belt.advance(_, _) {
+    after Belt.advance(_, _) returned _ { Window.next_frame called }
+  }
 
   var last_frame = await Window.next_frame()
   while not @belt.shift.is_over() {
@@ -103,7 +106,12 @@ task run_belt {
     @belt.advance((now.round() - last_frame.round()).to_int_clamped(0, longest_frame_ms))
     last_frame = now
   }
+}
 
+task run_belt {
+  run while @phase == :playing
+
+  await run_until_over()
   save_record()
 
   // The last parcel needs a moment to leave the bench.

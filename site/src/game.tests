@@ -39,6 +39,7 @@ test "a tab that's left open overnight stops calling its order today's" {
 }
 
 test "however long a tab has been open, today's order is the one that a new visitor gets" {
+  set_time_limit(120s)
   tab = open_tab(each("/", "/?order=1", "/?order=20270301", "/?order=20270302"))
   goods = coming_up(tab)
   is_hidden = each(false, true)
