@@ -26,3 +26,21 @@ test "every parcel is in the pile, clear of the others and resting on something"
     expect box.y == 0 or in_line.any(other => other.top() == box.y)
   }
 }
+
+test "no box is set down where it would tip off" (pairs: List<[Good; 2]>) {
+  pile = stack(pairs.map(pair => packed(pair)))
+  for i, box in pile {
+    if box.y == 0 { continue }
+
+    // The columns of squares in which it's held up by a box that was already there.
+    var held = List<Int>()
+    for x in box.x..box.right() {
+      if pile[..i].any(other => other.top() == box.y and other.x <= x < other.right()) {
+        held.push(x)
+      }
+    }
+
+    middle = F64(box.x + box.right()) / 2.0
+    expect held.any(x => F64(x) < middle) and held.any(x => F64(x + 1) > middle)
+  }
+}

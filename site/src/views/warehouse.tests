@@ -16,6 +16,17 @@ test "the bench shows the packer's layout, and shows it again when he rearranges
   expect drawn_box(tab, ".packing").rows == ["33..1", "22551", "22551", "44444", "44444"]
 }
 
+test "with the animations on, the pieces settle into that layout, and leave in it" {
+  tab = start_order_one()
+  let_in(tab, 5)
+  wait(500ms)
+  shown = drawn_box(tab, ".packing")
+  expect shown.rows == ["33..1", "22551", "22551", "44444", "44444"]
+  tab.press("space")
+  wait(100ms)
+  expect drawn_box(tab, ".departing") == shown
+}
+
 test "an item goes in as it touches the beam, and is the same size in the carton" {
   tab = start_without_motion()
   wait(3200ms)
