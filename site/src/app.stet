@@ -3,7 +3,7 @@ import widgets/toasts
 import ./belt { Belt }
 import ./game
 import ./keys
-import ./sound { SoundButton }
+import ./sound { SoundButton, Speaker, WebAudio }
 import ./views/delivery { Delivery }
 import ./views/tally { Tally }
 import ./views/warehouse { Warehouse }
@@ -11,6 +11,8 @@ import ./views/warehouse { Warehouse }
 // However long the browser stalls, no frame moves the belt by more than a tenth of a second.
 claim before Belt.advance(_, ms) { ms <= 100 }
 claim never uses Belt.advance except [game.run_until_over]
+
+with Speaker = WebAudio {}
 
 view Page() {
   <main class="light" on.keydown={keys.press(event)}>

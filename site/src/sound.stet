@@ -12,7 +12,7 @@ live is_on = storage.slot("sound", true)
 var audio: AudioContext? = none
 
 // A note slides from one pitch to another. Pitches are in hertz, and times in seconds.
-data Note { from: F64, to: F64, length: F64, delay: F64 = 0.0, is_harsh: Bool = false }
+pub data Note { from: F64, to: F64, length: F64, delay: F64 = 0.0, is_harsh: Bool = false }
 
 task announce_arrival {
   restart on game.shift.coming.size
@@ -38,7 +38,21 @@ task announce_seal {
 }
 
 fn play(note: Note) {
-  if not @is_on.value { return }
+  if @is_on.value { Speaker.play(note) }
+}
+
+// A test provides its own, to listen.
+pub port Speaker {
+  play(note: Note)
+}
+
+pub data WebAudio {}
+
+pub WebAudio is Speaker {
+  fn play(self, note: Note) { synthesize(note) }
+}
+
+fn synthesize(note: Note) {
   if @audio is none and window.supports("AudioContext") { @audio = AudioContext() }
   context = @audio else return
 

@@ -22,3 +22,34 @@ test "every sound plays without a fault, and Space goes on sealing after the but
   let_in(tab, 3)
   expect on_bench(tab) == "Behemoth · 62 air" and tab.is_visible("Turn the sound off")
 }
+
+type Listener {}
+
+Listener is Speaker {
+  fn play(self, _note: Note) {}
+}
+
+fn pitches_heard() -> List<F64> { Speaker.play.calls.map(call => call.args.note.from) }
+
+test "each arrival and each seal has its sound, until it's turned off" with Speaker = Listener {} {
+  tab = start_order_one()
+  tab.click("Turn the sound on")
+  let_in(tab, 1)
+  tab.press("space")
+  expect pitches_heard() == [880.0, 90.0]
+
+  // The sardines make a perfect fit, which gets a fanfare as it's sealed.
+  let_in(tab, 2)
+  tab.press("space")
+  expect pitches_heard()[2..] == [880.0, 1320.0, 90.0, 523.0, 659.0, 784.0, 1047.0]
+
+  // The trumpet leaves a gap, the clock fills it, and the television calls for the Behemoth.
+  let_in(tab, 3)
+  expect pitches_heard()[9..] == [660.0, 1320.0, 150.0]
+
+  tab.click("Turn the sound off")
+  let_in(tab, 1)
+  tab.press("space")
+  let_in(tab, 1)
+  expect pitches_heard().size == 12
+}
