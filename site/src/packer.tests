@@ -34,8 +34,13 @@ fn can_fill(goods: [Good], carton: Carton, taken: Set<(Int, Int)>, spare: Int) -
   var at = 0
   while taken.has((at % carton.width, at / carton.width)) { at += 1 }
   (x, y) = (at % carton.width, at / carton.width)
+
+  // A shape that's been tried on this square would only fail again.
+  var tried = Set<(Int, Int)>()
   for i, good in goods {
     for (width, height) in [(good.width, good.height), (good.height, good.width)] {
+      if tried.has((width, height)) { continue }
+      tried.add((width, height))
       if x + width > carton.width or y + height > carton.height { continue }
       filled = with_block(taken, x, y, width, height) else continue
       if can_fill(goods[..i] + goods[i + 1..], carton, filled, spare) { return true }
@@ -78,6 +83,11 @@ test "he finds a layout just when the slow model says that there is one" (offere
       expect fits(goods, carton) == can_fill(goods, carton, Set(), spare)
     }
   }
+}
+
+test "he and the slow model agree that a Hatbox won't take five goods of 2×2" {
+  goods: List<Good> = [:clock, :clock, :die, :duck, :duck, :die, :battery, :doughnut]
+  expect not fits(goods, :hatbox) and not can_fill(goods, :hatbox, Set(), 2)
 }
 
 test "he and the slow model agree on the Behemoth, even when it's filled to the last square" {
