@@ -62,3 +62,17 @@ test "the mouse's other button is no press" {
   wait(1s)
   expect on_bench(tab) == "Tiddler · 3 air"
 }
+
+test "a counted click that no pointer made seals the box" {
+  tab = start_order_one()
+  let_in(tab, 1)
+  tab.fire_event("Seal the box", "click")
+  expect tab.texts(css(".tally dd"))[..3] == ["3", "1", "35"]
+}
+
+test "a counted click that no pointer made hurries one item" {
+  tab = start_order_one()
+  tab.fire_event("Hurry", "click")
+  wait(2s)
+  expect tab.texts(css(".slip")) == ["1 of 8 items"]
+}
