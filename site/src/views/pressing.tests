@@ -76,3 +76,70 @@ test "a counted click that no pointer made hurries one item" {
   wait(2s)
   expect tab.texts(css(".slip")) == ["1 of 8 items"]
 }
+
+type Gesture =
+  | bare_click
+  | enter
+  | click
+  | tap
+  | held_mouse
+  | mouse_slid_off
+  | mouse_left_page
+  | interrupted_finger
+  | one_of_two_fingers
+
+fn hurry_one_in(tab: BrowserTab) {
+  tab.press("left")
+  let_in(tab, 1)
+}
+
+// Presses the red button in one of the ways, and leaves the next item on the bench. A press that
+// lasts is ended after that item has come, so a second count would ship it.
+fn seal_by(tab: BrowserTab, gesture: Gesture) {
+  button = "Seal the box"
+  match gesture {
+    :bare_click => tab.fire_event(button, "click")
+    :enter => tab.press_in(button, "enter")
+    :click => tab.click(button)
+    :tap => tab.tap(button)
+    :held_mouse | :mouse_slid_off | :mouse_left_page => {
+      tab.hover(button)
+      tab.pointer_down()
+    }
+
+    :interrupted_finger | :one_of_two_fingers => tab.finger_down(button, 20.0, 10.0)
+  }
+
+  expect on_bench(tab) == ""
+  hurry_one_in(tab)
+  match gesture {
+    :bare_click | :enter | :click | :tap => {}
+    :held_mouse => tab.pointer_up()
+    :mouse_slid_off | :mouse_left_page => {
+      tab.point_at(css("main"), if gesture == :mouse_slid_off { 5.0 } else { -5.0 }, 5.0)
+      tab.pointer_up()
+    }
+
+    :interrupted_finger => tab.cancel_touch()
+    :one_of_two_fingers => {
+      tab.finger_down(css("h1"), 5.0, 5.0, finger: 2)
+      tab.finger_up()
+      tab.finger_up(finger: 2)
+
+      // These make no click, which a page can only tell by waiting for one.
+      wait(600ms)
+    }
+  }
+}
+
+test "each press ships one box, however it and the one before were made" {
+  set_time_limit(120s)
+  tab = start_order_one()
+  hurry_one_in(tab)
+  first = each(Gesture.all)
+  for i, gesture in Gesture.all.flat_map(second => [first, second]) {
+    seal_by(tab, gesture)
+    expect tab.texts(css(".tally dd"))[1] == "{i + 1}"
+    expect tab.texts(css(".slip")) == ["1 of 8 items"]
+  }
+}
