@@ -3,6 +3,7 @@ import widgets/toasts
 import ./belt { Belt }
 import ./game
 import ./keys
+import ./presses
 import ./sound { SoundButton, Speaker, WebAudio }
 import ./views/delivery { Delivery }
 import ./views/tally { Tally }
@@ -15,7 +16,7 @@ claim never uses Belt.advance except [game.run_until_over]
 with Speaker = WebAudio {}
 
 view Page() {
-  <main class="light" on.keydown={keys.press(event)}>
+  <main class="light" on.keydown={keys.press(event)} on.pointerdown={presses.begin(event)} on.pointerup={presses.end(event)}>
     <Masthead/>
     if game.phase == :delivered { <Delivery/> } else { <Warehouse/> }
     <toasts.ToastList/>

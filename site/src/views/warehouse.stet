@@ -2,6 +2,7 @@
 import icons { Icon }
 
 import ../game
+import ../presses
 import ./bench { Bench }
 import ./conveyor { Conveyor }
 import ./pace_picker { PacePicker }
@@ -52,7 +53,7 @@ view Controls() {
 view TimedButton(children: view(), on.press, ...button) {
   <button
     on.pointerdown={if event.button == 0 { on.press() }}
-    on.click={if event.click_count == 0 { on.press() }}
+    on.click={if presses.pointer_down_time(event) is none { on.press() }}
     ...
   >
     children()
