@@ -31,18 +31,25 @@ pub fn let_in(tab: BrowserTab, count: Int) {
 
 pub fn on_bench(tab: BrowserTab) -> Text { tab.texts(css(".readout")).join("") }
 
-// Hurries through a whole order, and seals after each of these numbers of items.
-pub fn play(tab: BrowserTab, box_sizes: [Int]) {
-  for size in box_sizes {
-    for _ in 0..size {
-      tab.press("left")
-      let_in(tab, 1)
-    }
+pub fn hurry_in(tab: BrowserTab, count: Int) {
+  for _ in 0..count {
+    tab.press("left")
+    let_in(tab, 1)
+  }
+}
 
+// Seals after each of these numbers of items.
+pub fn seal_boxes(tab: BrowserTab, box_sizes: [Int]) {
+  for size in box_sizes {
+    hurry_in(tab, size)
     tab.press("space")
   }
+}
 
-  wait(2s)
+// Plays a whole order, and waits until the delivery's buttons work.
+pub fn play(tab: BrowserTab, box_sizes: [Int]) {
+  seal_boxes(tab, box_sizes)
+  wait(3s)
 }
 
 // For order 1, these hold 40, 46, 46, 28 and 12 squares of goods.

@@ -1,7 +1,7 @@
 // However a press is made, it counts once, at the moment when it goes down.
 import test_tabs { BrowserTab, css, wait }
 
-import ../playing { let_in, on_bench, start_order_one }
+import ../playing { hurry_in, let_in, on_bench, start_order_one }
 
 with test_tabs
 
@@ -88,11 +88,6 @@ type Gesture =
   | interrupted_finger
   | one_of_two_fingers
 
-fn hurry_one_in(tab: BrowserTab) {
-  tab.press("left")
-  let_in(tab, 1)
-}
-
 // Presses the red button in one of the ways, and leaves the next item on the bench. A press that
 // lasts is ended after that item has come, so a second count would ship it.
 fn seal_by(tab: BrowserTab, gesture: Gesture) {
@@ -111,7 +106,7 @@ fn seal_by(tab: BrowserTab, gesture: Gesture) {
   }
 
   expect on_bench(tab) == ""
-  hurry_one_in(tab)
+  hurry_in(tab, 1)
   match gesture {
     :bare_click | :enter | :click | :tap => {}
     :held_mouse => tab.pointer_up()
@@ -135,7 +130,7 @@ fn seal_by(tab: BrowserTab, gesture: Gesture) {
 test "each press ships one box, however it and the one before were made" {
   set_time_limit(120s)
   tab = start_order_one()
-  hurry_one_in(tab)
+  hurry_in(tab, 1)
   first = each(Gesture.all)
   for i, gesture in Gesture.all.flat_map(second => [first, second]) {
     seal_by(tab, gesture)
