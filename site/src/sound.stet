@@ -43,12 +43,14 @@ fn play(note: Note) {
 
 // A test provides its own, to listen.
 pub port Speaker {
+  wake()
   play(note: Note)
 }
 
 pub data WebAudio {}
 
 pub WebAudio is Speaker {
+  fn wake(self) {}
   fn play(self, note: Note) { synthesize(note) }
 }
 

@@ -1,4 +1,4 @@
-import test_tabs { css }
+import test_tabs { css, open_tab, wait }
 
 import ./playing { let_in, on_bench, open_order_one, start_order_one }
 
@@ -26,6 +26,7 @@ test "every sound plays without a fault, and Space goes on sealing after the but
 type Listener {}
 
 Listener is Speaker {
+  fn wake(self) {}
   fn play(self, _note: Note) {}
 }
 
@@ -52,4 +53,15 @@ test "each arrival and each seal has its sound, until it's turned off" with Spea
   tab.press("space")
   let_in(tab, 1)
   expect pitches_heard().size == 12
+}
+
+test "Space starts the audio along with the belt, in silence" with Speaker = Listener {} {
+  tab = open_tab("/?order=1")
+  expect Speaker.wake.calls.is_empty()
+  tab.press("space")
+  expect Speaker.wake.calls.size == 1
+  wait(3200ms)
+  expect pitches_heard().is_empty()
+  let_in(tab, 1)
+  expect pitches_heard() == [880.0] and Speaker.wake.calls.size == 1
 }
