@@ -1,4 +1,4 @@
-import test_tabs { css, open_tab, wait }
+import test_tabs { BrowserTab, css, open_tab, wait }
 
 import ./playing { let_in, on_bench, open_order_one, start_order_one }
 
@@ -64,4 +64,33 @@ test "Space starts the audio along with the belt, in silence" with Speaker = Lis
   expect pitches_heard().is_empty()
   let_in(tab, 1)
   expect pitches_heard() == [880.0] and Speaker.wake.calls.size == 1
+}
+
+// A capital letter marks a button, and the rest are keys.
+fn use_control(tab: BrowserTab, control: Str) {
+  if control[0] is 'A'..='Z' { tab.click(control) } else { tab.press(control) }
+}
+
+test "every press that runs the belt wakes the audio, if the sound is on"
+    with Speaker = Listener {} {
+  tab = open_tab("/?order=1")
+  has_sound = each(true, false)
+  if not has_sound { tab.click("Turn the sound off") }
+  for i, control in [
+    each("Start the belt", "space"), "Back to work", "space", "enter", "p", "escape",
+  ] {
+    use_control(tab, control)
+    expect Speaker.wake.calls.size == if has_sound { i + 1 } else { 0 }
+    tab.click("Pause")
+  }
+
+  expect pitches_heard().is_empty()
+}
+
+test "turning the sound on wakes the audio, in silence" with Speaker = Listener {} {
+  tab = open_order_one()
+  if each(false, true) { tab.click("Start the belt") }
+  expect Speaker.wake.calls.is_empty()
+  tab.click("Turn the sound on")
+  expect Speaker.wake.calls.size == 1 and pitches_heard().is_empty()
 }
