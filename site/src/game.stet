@@ -7,6 +7,7 @@ import ./belt { Belt, Pace }
 import ./orders { OrderNumber }
 import ./parcel { total_air }
 import ./records { Records }
+import ./sound
 
 // If the browser stalls, the belt stalls with it, so that the player loses no chance to seal.
 const longest_frame_ms = 100
@@ -28,7 +29,10 @@ pub live shift = @belt.shift
 pub live pace = @belt.pace
 pub live personal_best = @saved_records.value.best(@order_number, @pace)
 
-pub fn start() { @phase = :playing }
+pub fn start() {
+  @phase = :playing
+  sound.wake()
+}
 
 pub fn seal() {
   if @phase == :playing { @belt.seal() }

@@ -8,7 +8,6 @@ import ./mood { mood_about }
 
 live is_on = storage.slot("sound", true)
 
-// A browser allows sound only after a click or a key press, so this is made for the first note.
 var audio: AudioContext? = none
 
 // A note slides from one pitch to another. Pitches are in hertz, and times in seconds.
@@ -37,6 +36,11 @@ task announce_seal {
   }
 }
 
+// Some browsers let audio start only during a press, so call this from the press's own handler.
+pub fn wake() {
+  if @is_on.value { Speaker.wake() }
+}
+
 fn play(note: Note) {
   if @is_on.value { Speaker.play(note) }
 }
@@ -50,13 +54,27 @@ pub port Speaker {
 pub data WebAudio {}
 
 pub WebAudio is Speaker {
-  fn wake(self) {}
+  fn wake(self) { start_audio() }
   fn play(self, note: Note) { synthesize(note) }
 }
 
-fn synthesize(note: Note) {
+fn start_audio() {
   if @audio is none and window.supports("AudioContext") { @audio = AudioContext() }
+  if @audio is some(context) { resume(context) }
+}
+
+// If the browser refuses, the game goes on in silence.
+action resume(context: AudioContext) {
+  restart if running
+
+  await context.resume() catch _ {}
+}
+
+fn synthesize(note: Note) {
   context = @audio else return
+
+  // Notes that were left waiting would all sound at once when the audio woke.
+  if context.state != :running { return resume(context) }
 
   start = context.current_time + note.delay
   end = start + note.length
@@ -76,7 +94,10 @@ pub view SoundButton() {
   <button
     class="icon"
     aria-label={if @is_on.value { "Turn the sound off" } else { "Turn the sound on" }}
-    on.click={@is_on.set(not @is_on.value)}
+    on.click={
+      @is_on.set(not @is_on.value)
+      wake()
+    }
   >
     <Icon name={if @is_on.value { icons.volume_2 } else { icons.volume_x }}/>
   </button>
