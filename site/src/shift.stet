@@ -10,6 +10,9 @@ pub type Shift {
 }
   // Every item is in exactly one place, and they stay in their order of arrival.
   claim items_of(@sealed) + items_in(@open) + @coming == @order
+  // Each layout follows from its items alone, so the same items can be packed again to get it back.
+  claim every parcel in @sealed { pack(parcel.items) == parcel }
+  claim if @open is some(parcel) { pack(parcel.items) == parcel }
 
 pub spec fn items_of(parcels: [Parcel]) -> [Item] { parcels.flat_map(parcel => parcel.items) }
 
@@ -22,6 +25,63 @@ pub fn Shift.new(order: [Item]) -> Shift {
   claim result.sealed.is_empty() and result.open is none
 
   Shift { order, coming: order }
+}
+
+// How many items are in each sealed parcel.
+pub fn Shift.box_sizes(self) -> List<Int> { @sealed.map(parcel => parcel.items.size) }
+
+pub fn Shift.items_on_bench(self) -> Int { @open?.items.size else 0 }
+
+spec fn Shift.has_reached(self, order: [Item], box_sizes: [Int], on_bench: Int) -> Bool {
+  @order == order and @box_sizes() == box_sizes and @items_on_bench() == on_bench
+}
+
+// The shift that has got this far through an order. It's none if no shift could have.
+pub fn Shift.resume(order: [Item], box_sizes: [Int], on_bench: Int) -> Shift? {
+  claim if result is some(shift) { shift.has_reached(order, box_sizes, on_bench) }
+
+  // Whatever has been played comes back just as it was.
+  claim every played: Shift {
+    if played.has_reached(order, box_sizes, on_bench) { result == played }
+  }
+
+  claim never panics except ["deep recursion"]
+
+  var sealed = List<Parcel>(), coming = order
+  for i, size in box_sizes {
+    invariant items_of(sealed) + coming == order
+    invariant sealed.map(parcel => parcel.items.size) == box_sizes[..i]
+    invariant every parcel in sealed { pack(parcel.items) == parcel }
+    invariant every played: Shift {
+      if played.has_reached(order, box_sizes, on_bench) { played.sealed[..i] == sealed }
+    }
+
+    prove every played: Shift {
+      if played.has_reached(order, box_sizes, on_bench) {
+        pack_first(coming, size) == played.sealed[i]
+      }
+    } by {
+      packed_from_what_was_coming(played, i, coming)
+    }
+
+    sealed.push(try pack_first(coming, size))
+    coming = coming[size..]
+  }
+
+  if on_bench == 0 { return Shift { order, sealed, coming } }
+  open = try pack_first(coming, on_bench)
+  Shift { order, sealed, open, coming: coming[on_bench..] }
+}
+
+fn pack_first(items: [Item], count: Int) -> Parcel? {
+  if 0 <= count <= items.size { pack(items[..count]) } else { none }
+}
+
+proof fn packed_from_what_was_coming(played: Shift, box: Int, coming: [Item]) {
+  require 0 <= box < played.sealed.size, items_of(played.sealed[..box]) + coming == played.order
+  claim pack_first(coming, played.sealed[box].items.size) == played.sealed[box]
+
+  prove played.sealed == played.sealed[..box] + [played.sealed[box]] + played.sealed[box + 1..]
 }
 
 pub fn Shift.is_over(self) -> Bool {

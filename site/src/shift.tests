@@ -48,3 +48,31 @@ test "every item is shipped, whenever the player presses" (
   expect shift.is_over()
   expect shift.sealed.flat_map(parcel => parcel.items) == orders.items_for(number)
 }
+
+type ItemCount = Int where 0 <= it <= 36
+
+test "a shift resumes just as it was, at any moment of any play" (
+  number: OrderNumber,
+  presses: [Bool; 36],
+  arrived: ItemCount,
+) {
+  var shift = Shift(orders.items_for(number))
+  for is_pressed in presses[..arrived] {
+    shift.receive()
+    if is_pressed { shift.seal() }
+  }
+
+  expect Shift.resume(shift.order, shift.box_sizes(), shift.items_on_bench()) == shift
+}
+
+test "a shift that no play could give isn't resumed" {
+  order = orders.items_for(1)
+  expect Shift.resume(order, [8, 8, 8, 8], 4) is not none
+  expect Shift.resume(order, [8, 8, 8, 8], 5) is none
+  expect Shift.resume(order, [8, 8, 8, 8, 5], 0) is none
+  for size in [-1, 9, 37, Int.max_value()] {
+    expect Shift.resume(order, [size], 0) is none and Shift.resume(order, [1], size) is none
+  }
+
+  expect Shift.resume(order, [5, 0, 1], 0) is none
+}
