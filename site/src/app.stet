@@ -13,10 +13,18 @@ import ./views/warehouse { Warehouse }
 claim before Belt.advance(_, ms) { ms <= 100 }
 claim never uses Belt.advance except [game.run_until_over]
 
+// Every press that seals goes through the function that claims to save it.
+claim never uses Belt.seal except [game.seal]
+
 with Speaker = WebAudio {}
 
 view Page() {
-  <main class="light" on.keydown={keys.press(event)} on.pointerdown={presses.begin(event)} on.pointerup={presses.end(event)}>
+  <main
+    class="light"
+    on.keydown={keys.press(event)}
+    on.pointerdown={presses.begin(event)}
+    on.pointerup={presses.end(event)}
+  >
     <Masthead/>
     if game.phase == :delivered { <Delivery/> } else { <Warehouse/> }
     <toasts.ToastList/>

@@ -30,6 +30,14 @@ pub fn Belt.new(order: [Item], pace: Pace) -> Belt {
   Belt { shift: Shift(order), pace }
 }
 
+// Goes on from a shift, with a whole gap to wait for the next item.
+pub fn Belt.resume(shift: Shift, pace: Pace) -> Belt {
+  claim result.shift == shift and result.pace == pace
+  claim result.waited_ms == 0 and not result.is_hurried
+
+  Belt { shift, pace }
+}
+
 fn Belt.gap_ms(self) -> Int {
   claim 0 < @pace.last_gap_ms <= result <= @pace.first_gap_ms
 

@@ -7,6 +7,7 @@ import ./belt { Belt, Pace }
 import ./orders { OrderNumber }
 import ./parcel { total_air }
 import ./records { Records }
+import ./saved_game { SavedGame }
 import ./sound
 
 // If the browser stalls, the belt stalls with it, so that the player loses no chance to seal.
@@ -32,10 +33,15 @@ pub live personal_best = @saved_records.value.best(@order_number, @pace)
 pub fn start() {
   @phase = :playing
   sound.wake()
+  save()
 }
 
 pub fn seal() {
-  if @phase == :playing { @belt.seal() }
+  claim after Belt.seal(_) returned _ { save called }
+
+  if @phase != :playing { return }
+  @belt.seal()
+  save()
 }
 
 pub fn hurry() {
@@ -49,6 +55,7 @@ pub fn pause() {
 pub fn reset() {
   @belt = Belt(orders.items_for(@order_number), @pace)
   @phase = :ready
+  saved_game.erase()
 }
 
 pub fn choose_pace(chosen: Pace) {
@@ -62,11 +69,14 @@ pub fn go_to_new_order() {
   router.push("?order={number}")
 }
 
-// The address names the order, so Back and a link both bring a fresh belt.
+// The address names the order. The tab's game goes on if it's of that order, and is dropped if not.
 task follow_address {
   restart on @order_number
 
-  reset()
+  saved = saved_game.load() else return reset()
+  if saved.order != @order_number { return reset() }
+  @belt = saved.belt() else return reset()
+  @phase = if @shift.is_over() { :delivered } else { :paused }
 }
 
 fn number_for_today() -> OrderNumber { locale.local_date(Clock.now()).map(orders.number_on) else 1 }
@@ -86,7 +96,13 @@ task check_date_on_return {
   }
 }
 
-fn save_record() {
+fn save() {
+  saved_game.store(SavedGame(@order_number, @order_number == @default_number, @belt))
+}
+
+task save_record {
+  run while @shift.is_over()
+
   (number, played_at, air) = (@order_number, @pace, total_air(@shift.sealed))
   @saved_records.change(it => it.add(number, played_at, air))
 }
@@ -107,7 +123,9 @@ fn run_until_over() {
   var last_frame = await Window.next_frame()
   while not @belt.shift.is_over() {
     now = await Window.next_frame()
+    before = @shift
     @belt.advance((now.round() - last_frame.round()).to_int_clamped(0, longest_frame_ms))
+    if @shift != before { save() }
     last_frame = now
   }
 }
@@ -116,7 +134,6 @@ task run_belt {
   run while @phase == :playing
 
   await run_until_over()
-  save_record()
 
   // The last parcel needs a moment to leave the bench.
   await sleep(1200ms)

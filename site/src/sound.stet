@@ -41,8 +41,9 @@ pub fn wake() {
   if @is_on.value { Speaker.wake() }
 }
 
+// A game that comes back after a reload doesn't announce its last item and seal again.
 fn play(note: Note) {
-  if @is_on.value { Speaker.play(note) }
+  if @is_on.value and game.phase == :playing { Speaker.play(note) }
 }
 
 // A test provides its own, to listen.

@@ -94,3 +94,14 @@ test "turning the sound on wakes the audio, in silence" with Speaker = Listener 
   tab.click("Turn the sound on")
   expect Speaker.wake.calls.size == 1 and pitches_heard().is_empty()
 }
+
+test "a game comes back from a reload in silence" with Speaker = Listener {} {
+  tab = open_tab("/?order=1")
+  tab.press("space")
+  let_in(tab, 1)
+  tab.press("space")
+  let_in(tab, 1)
+  tab.reload()
+  tab.press("space")
+  expect pitches_heard() == [880.0, 90.0, 880.0] and Speaker.wake.calls.size == 2
+}

@@ -79,9 +79,13 @@ view LeaveButton(children: view(), on.press, ...button) {
   // Space clicks as it's let go, so it has to be stopped as it goes down, and as it repeats.
   <button
     on.keydown={
-      if event.key == " " and (event.repeat or is_too_soon(event.time_stamp)) { event.prevent_default() }
+      if event.key == " " and (event.repeat or is_too_soon(event.time_stamp)) {
+        event.prevent_default()
+      }
     }
-    on.click={if not is_too_soon(presses.pointer_down_time(event) else event.time_stamp) { on.press() }}
+    on.click={
+      if not is_too_soon(presses.pointer_down_time(event) else event.time_stamp) { on.press() }
+    }
     ...
   >
     children()

@@ -50,6 +50,8 @@ test "the best score is kept for its own order and pace, through a worse game an
   play(tab, careless)
   tab.reload()
   expect tab.texts(css("hgroup p")) == ["Order 1 · Your best: 13 air · Today's order"]
+  wait(2s)
+  tab.click("Try it again")
   tab.click("Training")
   expect tab.texts(css("hgroup p")) == ["Order 1 · Today's order"]
   tab.click("Weekday")

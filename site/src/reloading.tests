@@ -1,0 +1,186 @@
+// A game outlasts a reload of its own tab.
+import test_tabs { BrowserTab, css, open_tab, wait }
+
+import ./playing {
+  careless, flawless, hurry_in, let_in, on_bench, open_order_one, play, seal_boxes, start_order_one,
+}
+
+with test_tabs
+
+// The air and the boxes that have been shipped, and the items to come.
+fn tally(tab: BrowserTab) -> List<Text> { tab.texts(css(".tally dd"))[..3] }
+
+fn is_at_start(tab: BrowserTab) -> Bool {
+  tab.is_visible("Start the belt") and tally(tab) == ["0", "0", "36"] and on_bench(tab) == ""
+}
+
+fn reload_and_resume(tab: BrowserTab) {
+  tab.reload()
+  tab.click("Back to work")
+}
+
+test "a game comes back paused, at its own pace, and in its own tab alone" {
+  tab = open_order_one()
+  tab.set_frame_rate(10)
+  tab.click("Black Friday")
+  tab.click("Start the belt")
+  seal_boxes(tab, [5])
+  let_in(tab, 1)
+  tab.reload()
+
+  other = open_tab("/?order=1")
+  expect is_at_start(other)
+  other.click("Training")
+  other.click("Start the belt")
+  seal_boxes(other, [1])
+  other.click("Pause")
+  other.click("Start over")
+
+  tab.reload()
+  wait(10s)
+  expect tab.is_visible("Tea break")
+  expect tally(tab) == ["2", "1", "30"] and on_bench(tab) == "Shoebox · 0 air"
+  tab.press("space")
+  tab.press("space")
+  play(tab, flawless[2..])
+  expect tab.texts(css("h2 strong")) == ["13"] and tab.texts(css(".note dd"))[0] == "11"
+  tab.click("Try it again")
+  expect tab.attribute("Black Friday", "aria-pressed") == "true"
+}
+
+test "a seal is kept from the moment it's made, until the player starts over" {
+  tab = start_order_one()
+  seal_boxes(tab, [1])
+  tab.reload()
+  expect tally(tab) == ["3", "1", "35"] and on_bench(tab) == ""
+  tab.click("Start over")
+  tab.reload()
+  expect is_at_start(tab)
+}
+
+test "a game is under way before its first item, and any key that ends a pause resumes it" {
+  tab = start_order_one()
+  tab.reload()
+  expect tab.is_visible("Tea break")
+  tab.press(each("space", "enter", "p", "escape"))
+  let_in(tab, 1)
+  tab.press(each("space", "enter"))
+  expect tally(tab) == ["3", "1", "35"]
+}
+
+test "a finished game comes back as its delivery, and nonsense in its place costs no record" {
+  tab = start_order_one()
+  wait(100s)
+  tab.reload()
+  expect tab.texts(css(".sticker")) == ["48", "42", "42", "60", "0"]
+  expect tab.texts(css("h2 strong")) == ["192"]
+  expect tab.has_text(css("hgroup p"), "Your best: 192 air")
+  tab.store(:session, "game", "nonsense")
+  tab.reload()
+  expect is_at_start(tab) and tab.has_text(css("hgroup p"), "Your best: 192 air")
+}
+
+test "a reload straight after the last seal loses neither the pile nor the score" {
+  tab = start_order_one()
+  seal_boxes(tab, flawless)
+  tab.reload()
+  expect tab.texts(css("h2 strong")) == ["13"]
+    and tab.has_text(css("hgroup p"), "Your best: 13 air")
+  wait(2s)
+  tab.click("Try it again")
+  tab.reload()
+  expect is_at_start(tab)
+}
+
+test "a reload after every item and every seal changes nothing that's shown or shipped" {
+  set_time_limit(120s)
+  is_careless = each(false, true)
+  steady = open_tab("/?order=1", browser: "steady")
+  steady.set_frame_rate(10)
+  steady.click("Turn the sound off")
+  steady.click("Start the belt")
+  play(steady, if is_careless { careless } else { flawless })
+
+  // The packer seals the careless player's boxes for them.
+  tab = start_order_one()
+  for i, size in if is_careless { [36] } else { flawless } {
+    if i > 0 { reload_and_resume(tab) }
+    for _ in 0..size {
+      hurry_in(tab, 1)
+      shown = tab.screen()
+      reload_and_resume(tab)
+      expect tab.screen() == shown
+    }
+
+    tab.press("space")
+  }
+
+  wait(3s)
+  expect tab.screen() == steady.screen()
+}
+
+test "going to another order drops the game for good" {
+  tab = start_order_one()
+  seal_boxes(tab, [1])
+  tab.visit(each("/?order=2", "/"))
+  expect is_at_start(tab)
+  if each(false, true) { tab.back() } else { tab.visit("/?order=1") }
+  expect is_at_start(tab)
+}
+
+test "so do Back and Forward" {
+  tab = open_order_one()
+  tab.click("Today's order")
+  for is_back in [true, false] {
+    tab.click("Start the belt")
+    seal_boxes(tab, [1])
+    if is_back { tab.back() } else { tab.forward() }
+    if is_back { tab.forward() } else { tab.back() }
+    tab.reload()
+    expect is_at_start(tab)
+    if is_back { tab.back() }
+  }
+}
+
+test "a saved game that can't be read, or that no play could give, means a fresh start" {
+  tab = open_order_one()
+  saved = `{"order":1,"is_daily":false,"pace":"weekday","box_sizes":[5],"on_bench":1}`
+  tab.store(:session, "game", saved)
+  tab.reload()
+  expect tally(tab) == ["2", "1", "30"]
+  for damaged in [
+    "",
+    `{}`,
+    saved[..30],
+    saved.replace("weekday", "sunday"),
+    saved.replace("[5]", "[9]"),
+    saved.replace("[5]", "[5,0]"),
+    saved.replace("[5]", "[8,8,8,8,4]"),
+    saved.replace(`"on_bench":1`, `"on_bench":-1`),
+    saved.replace(`"order":1`, `"order":0`),
+  ] {
+    tab.store(:session, "game", damaged)
+    tab.reload()
+    expect is_at_start(tab)
+  }
+}
+
+test "once the browser stops saving, the game plays on, and a reload starts afresh" {
+  tab = start_order_one()
+  seal_boxes(tab, [1])
+  hurry_in(tab, 1)
+  tab.set_storage_full(true)
+  tab.press("space")
+  expect tally(tab) == ["5", "2", "34"]
+  tab.set_storage_full(each(true, false))
+  tab.reload()
+  expect is_at_start(tab)
+}
+
+test "a browser that won't save isn't trusted to have erased an earlier moment" {
+  tab = start_order_one()
+  seal_boxes(tab, [1])
+  tab.set_storage_full(true)
+  tab.reload()
+  expect is_at_start(tab)
+}
