@@ -16,10 +16,11 @@ const longest_frame_ms = 100
 pub type Phase = ready | playing | paused | delivered
 
 pub var todays_number = number_for_today()
+live linked_number = orders.read_number(router.query("order") else "")
 
 // This stays as it was when the page loaded, so that midnight takes nobody's game away.
-var default_number = @todays_number
-pub live order_number = orders.read_number(router.query("order") else "") else @default_number
+var default_number = unfinished_daily_order() else @todays_number
+pub live order_number = @linked_number else @default_number
 
 live usual_pace = storage.slot("pace", Pace.weekday)
 live saved_records = storage.slot("records", Records {})
@@ -77,6 +78,13 @@ task follow_address {
   if saved.order != @order_number { return reset() }
   @belt = saved.belt() else return reset()
   @phase = if @shift.is_over() { :delivered } else { :paused }
+}
+
+// A reload after midnight takes nobody's game away either, unless it's over.
+fn unfinished_daily_order() -> OrderNumber? {
+  saved = try saved_game.load()
+  if not saved.is_daily or (try saved.belt()).shift.is_over() { return none }
+  if (@linked_number else saved.order) == saved.order { saved.order } else { none }
 }
 
 fn number_for_today() -> OrderNumber { locale.local_date(Clock.now()).map(orders.number_on) else 1 }

@@ -184,3 +184,61 @@ test "a browser that won't save isn't trusted to have erased an earlier moment" 
   tab.reload()
   expect is_at_start(tab)
 }
+
+// A test's clock starts on 1 March 2027, at 09:00 UTC.
+fn start_on_march_first(address: Str) -> BrowserTab {
+  tab = open_order_one()
+  tab.visit(address)
+  tab.set_frame_rate(10)
+  tab.click("Start the belt")
+  tab
+}
+
+fn order_line(tab: BrowserTab) -> Text { tab.texts(css("hgroup p"))[0] }
+
+test "after midnight, an unfinished game comes back under its number, until it's dropped" {
+  tab = start_on_march_first(each("/", "/?order=20270301"))
+  seal_boxes(tab, [1])
+  tab.click("Pause")
+  shipped = tally(tab)
+  wait(16h)
+  reload_and_resume(tab)
+  tab.visit("/")
+  reload_and_resume(tab)
+  tab.reload()
+  expect order_line(tab) == "Order 20270301" and tally(tab) == shipped
+  tab.click("Start over")
+  tab.reload()
+  expect order_line(tab) == "Today's order" and is_at_start(tab)
+}
+
+test "a finished daily game comes back until midnight, and then gives way, but keeps its score" {
+  tab = start_on_march_first("/")
+  seal_boxes(tab, careless)
+  tab.reload()
+  air = tab.texts(css("h2 strong"))[0]
+  wait(16h)
+  tab.reload()
+  expect order_line(tab) == "Today's order" and is_at_start(tab)
+  tab.visit("/?order=20270301")
+  expect order_line(tab) == "Order 20270301 · Your best: {air} air · Today's order"
+  expect is_at_start(tab)
+}
+
+test "a game from a link to an old day doesn't take the place of today's order" {
+  tab = start_on_march_first("/?order=20270228")
+  seal_boxes(tab, [1])
+  tab.visit("/")
+  expect order_line(tab) == "Today's order" and is_at_start(tab)
+}
+
+test "nor does yesterday's saved game, if no play could give it" {
+  tab = open_tab("/")
+  saved = `{"order":20270228,"is_daily":true,"pace":"weekday","box_sizes":[8],"on_bench":0}`
+  tab.store(:session, "game", saved)
+  tab.reload()
+  expect order_line(tab) == "Order 20270228"
+  tab.store(:session, "game", saved.replace("[8]", "[9]"))
+  tab.reload()
+  expect order_line(tab) == "Today's order" and is_at_start(tab)
+}
