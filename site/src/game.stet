@@ -17,6 +17,7 @@ pub type Phase = ready | playing | paused | delivered
 
 pub var todays_number = number_for_today()
 live linked_number = orders.read_number(router.query("order") else "")
+live linked_pace = Pace.from_name(router.query("pace") else "")
 
 // This stays as it was when the page loaded, so that midnight takes nobody's game away.
 var default_number = unfinished_daily_order() else @todays_number
@@ -53,8 +54,10 @@ pub fn pause() {
   if @phase == :playing and not @shift.is_over() { @phase = :paused }
 }
 
-pub fn reset() {
-  @belt = Belt(orders.items_for(@order_number), @pace)
+pub fn reset() { start_afresh(@pace) }
+
+fn start_afresh(chosen: Pace) {
+  @belt = Belt(orders.items_for(@order_number), chosen)
   @phase = :ready
   saved_game.erase()
 }
@@ -74,10 +77,13 @@ pub fn go_to_new_order() {
 task follow_address {
   restart on @order_number
 
-  saved = saved_game.load() else return reset()
-  if saved.order != @order_number { return reset() }
-  @belt = saved.belt() else return reset()
+  @belt = saved_belt() else return start_afresh(@linked_pace else @pace)
   @phase = if @shift.is_over() { :delivered } else { :paused }
+}
+
+fn saved_belt() -> Belt? {
+  saved = try saved_game.load()
+  if saved.order == @order_number { saved.belt() } else { none }
 }
 
 // A reload after midnight takes nobody's game away either, unless it's over.

@@ -1,4 +1,4 @@
-// A result to paste to a friend, with a link to the same order.
+// A result to paste to a friend, with a link to the same order at the same pace.
 import browser
 import widgets/toasts
 
@@ -15,10 +15,11 @@ table tile(mood: Mood) -> Str {
 
 fn result_text() -> Text {
   parcels = game.shift.sealed
+  address = "{window.location.origin}{window.location.pathname}"
   [
     "Seal the Box, order {game.order_number}, {game.pace.label}",
     parcels.map(parcel => tile(mood_about(parcel))).join("") + " {total_air(parcels)} air",
-    "{window.location.origin}{window.location.pathname}?order={game.order_number}",
+    "{address}?order={game.order_number}&pace={game.pace.name}",
   ].join("\n")
 }
 

@@ -85,7 +85,7 @@ test "the copied result has a tile for each box, and a link to the order" {
   tab.click("Copy result")
   lines = (tab.copied() else "").lines()
   expect lines[..2] == ["Seal the Box, order 1, Weekday", "🟥🟥🟥🟥🟩 192 air"]
-  expect lines[2].starts_with("http") and lines[2].ends_with("/?order=1")
+  expect lines[2].starts_with("http") and lines[2].ends_with("/?order=1&pace=weekday")
 }
 
 test "the review counts only the air that could have been avoided" {
