@@ -1,4 +1,5 @@
 // The state of the game on this page, and the frame loop that runs it.
+import browser
 import locale
 import router
 import storage
@@ -79,6 +80,13 @@ task follow_address {
 
   @belt = saved_belt() else return start_afresh(@linked_pace else @pace)
   @phase = if @shift.is_over() { :delivered } else { :paused }
+}
+
+// Back can bring a page out of the browser's cache just as it was left, though the tab's game has
+// since moved on or been dropped.
+task catch_up_on_return {
+  window.on_pageshow(event => if event.persisted { follow_address.restart() })
+  await until false
 }
 
 fn saved_belt() -> Belt? {
