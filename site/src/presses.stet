@@ -13,6 +13,7 @@ var held = Map<Int, F64>()
 
 // The press that ended last, until its click has come.
 var released: Release? = none
+var released_before_click: Release? = none
 
 pub fn begin(event: PointerEvent) {
   if event.button == 0 { @held[event.id] = event.time_stamp }
@@ -23,18 +24,20 @@ pub fn end(event: PointerEvent) {
   @released = Release { began_at, ended_at: event.time_stamp }
 }
 
-// The document hears these after the page's elements have, and hears them in the margins too.
 task forget_finished {
+  // The document hears these after the page's elements have, and hears them in the margins too.
   document.on_pointerup(event => _ = @held.swap_remove(event.pointer_id))
   document.on_pointercancel(event => _ = @held.swap_remove(event.pointer_id))
-  document.on_click(_ => @released = none)
+
+  // A press makes only one click. It's heard before the elements here, or a dialog would hide it.
+  document.on_click(_ => @released_before_click = @released.take(), capture: true)
   await until false
 }
 
 // When the pointer that made this click went down. It's none if no pointer made it.
 pub fn pointer_down_time(click: PointerEvent) -> F64? {
   if click.click_count == 0 { return none }
-  if @released is some(press) and click.time_stamp - press.ended_at <= longest_wait_for_click_ms {
+  if @released_before_click is some(press) and click.time_stamp - press.ended_at <= longest_wait_for_click_ms {
     return press.began_at
   }
 

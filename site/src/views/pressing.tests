@@ -138,3 +138,12 @@ test "each press ships one box, however it and the one before were made" {
     expect tab.texts(css(".slip")) == ["1 of 8 items"]
   }
 }
+
+test "a click alone counts, straight after the press that ended a pause" {
+  tab = start_order_one()
+  let_in(tab, 1)
+  tab.click("Pause")
+  tab.click("Back to work")
+  tab.fire_event("Seal the box", "click")
+  expect tab.texts(css(".tally dd"))[..3] == ["3", "1", "35"]
+}
