@@ -58,6 +58,15 @@ test "a seal is kept from the moment it's made, until the player starts over" {
   expect is_at_start(tab)
 }
 
+test "the last box isn't seen to leave again, but the next one is" {
+  tab = start_order_one()
+  seal_boxes(tab, [1])
+  reload_and_resume(tab)
+  expect tab.count(css(".departing, .cost")) == 0
+  seal_boxes(tab, [1])
+  expect tab.texts(css(".cost")) == ["+2 air"]
+}
+
 test "a game is under way before its first item, and any key that ends a pause resumes it" {
   tab = start_order_one()
   tab.reload()
@@ -92,6 +101,12 @@ test "a reload straight after the last seal loses neither the pile nor the score
   expect is_at_start(tab)
 }
 
+// All that shows, but for the last box's cost, which floats away as it's sealed.
+fn lasting_words(tab: BrowserTab) -> Text {
+  cost = tab.texts(css(".cost")).first() else return tab.screen()
+  tab.screen().replace(" {cost}", "")
+}
+
 test "a reload after every item and every seal changes nothing that's shown or shipped" {
   set_time_limit(120s)
   is_careless = each(false, true)
@@ -107,7 +122,7 @@ test "a reload after every item and every seal changes nothing that's shown or s
     if i > 0 { reload_and_resume(tab) }
     for _ in 0..size {
       hurry_in(tab, 1)
-      shown = tab.screen()
+      shown = lasting_words(tab)
       reload_and_resume(tab)
       expect tab.screen() == shown
     }

@@ -30,6 +30,10 @@ pub view Bench() {
 // The parcel that was just sealed slides away, and what it cost floats up. Its layout shows
 // until the lid has closed, in case the press came while the pieces were still moving.
 view Departure(parcel: Parcel) {
+  // A game that comes back after a reload doesn't ship its last parcel again.
+  var is_just_sealed = game.phase == :playing
+
+  if not @is_just_sealed { return }
   <g transform="translate(0 -1.6)">
     <g class="departing">
       <OpenParcel parcel={parcel}/>

@@ -16,6 +16,13 @@ test "the bench shows the packer's layout, and shows it again when he rearranges
   expect drawn_box(tab, ".packing").rows == ["33..1", "22551", "22551", "44444", "44444"]
 }
 
+test "a reload brings back the same layout" {
+  tab = start_without_motion()
+  let_in(tab, 5)
+  tab.reload()
+  expect drawn_box(tab, ".packing").rows == ["33..1", "22551", "22551", "44444", "44444"]
+}
+
 test "with the animations on, the pieces settle into that layout, and leave in it" {
   tab = start_order_one()
   let_in(tab, 5)
