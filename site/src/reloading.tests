@@ -89,6 +89,14 @@ test "a finished game comes back as its delivery, and nonsense in its place cost
   expect is_at_start(tab) and tab.has_text(css("hgroup p"), "Your best: 192 air")
 }
 
+test "a finished game that comes back puts its score in the records, if it isn't there" {
+  tab = start_order_one()
+  seal_boxes(tab, flawless)
+  tab.store(:local, "records", none)
+  tab.reload()
+  expect tab.has_text(css("hgroup p"), "Your best: 13 air")
+}
+
 test "a reload straight after the last seal loses neither the pile nor the score" {
   tab = start_order_one()
   seal_boxes(tab, flawless)
