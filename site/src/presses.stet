@@ -37,7 +37,8 @@ task forget_finished {
 // When the pointer that made this click went down. It's none if no pointer made it.
 pub fn pointer_down_time(click: PointerEvent) -> F64? {
   if click.click_count == 0 { return none }
-  if @released_before_click is some(press) and click.time_stamp - press.ended_at <= longest_wait_for_click_ms {
+  if @released_before_click is some(press)
+      and click.time_stamp - press.ended_at <= longest_wait_for_click_ms {
     return press.began_at
   }
 
