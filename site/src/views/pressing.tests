@@ -147,3 +147,14 @@ test "a click alone counts, straight after the press that ended a pause" {
   tab.fire_event("Seal the box", "click")
   expect tab.texts(css(".tally dd"))[..3] == ["3", "1", "35"]
 }
+
+test "a finger that's interrupted during a pause doesn't take a later click for its own" {
+  tab = start_order_one()
+  let_in(tab, 1)
+  tab.press("p")
+  tab.finger_down(css("dialog h2"), 5.0, 5.0)
+  tab.cancel_touch()
+  tab.press("p")
+  tab.fire_event("Seal the box", "click")
+  expect tab.texts(css(".tally dd"))[..3] == ["3", "1", "35"]
+}
