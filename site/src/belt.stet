@@ -1,6 +1,7 @@
 // The belt brings a shift's items one at a time, and faster as it goes.
 import json { Json }
 
+import ./cartons { Shelf }
 import ./goods { Item }
 import ./shift { Shift }
 
@@ -23,11 +24,11 @@ pub type Belt {
 }
   claim 0 <= @waited_ms < @pace.first_gap_ms
 
-pub fn Belt.new(order: [Item], pace: Pace) -> Belt {
-  claim result.shift == Shift(order) and result.pace == pace
+pub fn Belt.new(order: [Item], shelf: Shelf, pace: Pace) -> Belt {
+  claim result.shift == Shift(order, shelf) and result.pace == pace
   claim result.waited_ms == 0 and not result.is_hurried
 
-  Belt { shift: Shift(order), pace }
+  Belt { shift: Shift(order, shelf), pace }
 }
 
 // Goes on from a shift, with a whole gap to wait for the next item.
@@ -64,7 +65,7 @@ pub fn Belt.distance(self) -> F64 {
 // Runs the belt for one frame. One gap after the last item, the packer seals what's left.
 pub fn Belt.advance(edit self, ms: Size) {
   spec waited = old @waited_ms + ms * (if old @is_hurried { hurry_factor } else { 1 })
-  claim @shift.order == old @shift.order and @pace == old @pace
+  claim @shift.order == old @shift.order and @shift.shelf == old @shift.shelf and @pace == old @pace
 
   // Nothing happens until the gap is up. Then the belt moves on, and a whole new gap begins.
   claim if waited < (old self).gap_ms() {
@@ -113,7 +114,8 @@ pub fn Belt.hurry(edit self) {
 // on.
 pub fn Belt.seal(edit self) {
   claim identical(self, Belt { ..old self, shift: @shift })
-  claim @shift.order == old @shift.order and @shift.coming == old @shift.coming
+  claim @shift.order == old @shift.order and @shift.shelf == old @shift.shelf
+  claim @shift.coming == old @shift.coming
   claim @shift.open is none
   claim if (old @shift.open) is some(shown) {
     @shift.sealed == old @shift.sealed + [shown]

@@ -2,6 +2,7 @@
 import sim
 import tasks
 
+import ./cartons { Shelf }
 import ./goods { Good, Item, numbered }
 import ./hindsight { best_parcels }
 import ./orders { OrderNumber }
@@ -28,11 +29,11 @@ fn stock() -> List<(Good, Int)> {
     .map(good => (good, order.count(item => are_alike(item.good, good))))
 }
 
-fn expect_packed(box: [Good]) {
+fn expect_packed(box: [Good], shelf: Shelf) {
   items = numbered(box)
   is_packed = tasks.isolated(
     limits: per_box,
-    () => pack(items) is not none,
+    () => pack(items, shelf) is not none,
   ) catch tasks.StopReport(_) {
     panic("too much work for {box.map(good => good.name).join(" ")}")
   }
@@ -44,8 +45,8 @@ fn expect_packed(box: [Good]) {
 
 // Packs this box, and each that begins with it. He sorts a box by area, so those that are in that
 // order, with their ties in every order, cover all the others. Returns how many there were.
-fn pack_all_from(edit box: List<Good>, stock: [(Good, Int)]) -> Int {
-  expect_packed(box)
+fn pack_all_from(edit box: List<Good>, stock: [(Good, Int)], shelf: Shelf) -> Int {
+  expect_packed(box, shelf)
   if box.size == max_items { return 1 }
 
   var count = 1
@@ -55,32 +56,33 @@ fn pack_all_from(edit box: List<Good>, stock: [(Good, Int)]) -> Int {
     }
 
     box.push(good)
-    count += pack_all_from(edit box, stock)
+    count += pack_all_from(edit box, stock, shelf)
     _ = box.pop()
   }
 
   count
 }
 
-test "every box that any order can bring is packed, with limited work" {
+test "every box that any order can bring is packed from every shelf, with limited work" {
   set_time_limit(10m)
   sim.allow_panics(1)  // So that a box that's too slow gets named.
+  shelf = each(Shelf.all)
   var count = 0
   for (good, _) in stock() {
     var box: List<Good> = [good]
-    count += pack_all_from(edit box, stock())
+    count += pack_all_from(edit box, stock(), shelf)
   }
 
   // The number of such boxes was worked out separately, by counting.
   expect count == 434_440
 }
 
-fn is_quick_to_review(order: [Item]) -> Bool {
-  tasks.isolated(limits: per_order, () => not best_parcels(order).is_empty())
+fn is_quick_to_review(order: [Item], shelf: Shelf) -> Bool {
+  tasks.isolated(limits: per_order, () => not best_parcels(order, shelf).is_empty())
 }
 
-test "working out the best possible takes limited work" (number: OrderNumber) {
-  expect is_quick_to_review(orders.items_for(number))
+test "working out the best possible takes limited work" (number: OrderNumber, shelf: Shelf) {
+  expect is_quick_to_review(orders.items_for(number), shelf)
 }
 
 test "it does even if the goods that are slowest to pack all come together" {
@@ -92,5 +94,5 @@ test "it does even if the goods that are slowest to pack all come together" {
     if not goods.has(good) { goods.extend([good, good]) }
   }
 
-  expect goods.size == 36 and is_quick_to_review(numbered(goods))
+  expect goods.size == 36 and is_quick_to_review(numbered(goods), each(Shelf.all))
 }

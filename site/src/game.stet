@@ -28,7 +28,7 @@ live usual_pace = storage.slot("pace", Pace.weekday)
 live saved_records = storage.slot("records", Records {})
 
 pub var phase = Phase.ready
-pub var belt = Belt(orders.items_for(@order_number), @usual_pace.value)
+pub var belt = Belt(orders.items_for(@order_number), :usual, @usual_pace.value)
 pub live shift = @belt.shift
 pub live pace = @belt.pace
 pub live personal_best = @saved_records.value.best(@order_number, @pace)
@@ -58,13 +58,13 @@ pub fn pause() {
 pub fn reset() { start_afresh(@pace) }
 
 fn start_afresh(chosen: Pace) {
-  @belt = Belt(orders.items_for(@order_number), chosen)
+  @belt = Belt(orders.items_for(@order_number), :usual, chosen)
   @phase = :ready
   saved_game.erase()
 }
 
 pub fn choose_pace(chosen: Pace) {
-  @belt = Belt(@shift.order, chosen)
+  @belt = Belt(@shift.order, @shift.shelf, chosen)
   @usual_pace.set(chosen)
 }
 

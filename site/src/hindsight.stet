@@ -1,12 +1,13 @@
-// What a player who could see the whole belt would have shipped, with the same packer.
+// What a player who could see the whole belt would have shipped, with the same packer and shelf.
+import ./cartons { Shelf }
 import ./goods { Item }
 import ./layout { can_hold }
 import ./parcel { Parcel, any_good_can_travel_alone, can_travel, max_items, pack, total_air }
 import ./shift { Shift, items_of }
 
 // The parcels with the least air, and of those the fewest.
-pub fn best_parcels(order: [Item]) -> List<Parcel> {
-  claim is_best(result, order)
+pub fn best_parcels(order: [Item], shelf: Shelf) -> List<Parcel> {
+  claim is_best(result, order, shelf)
   claim never panics except ["deep recursion"]
   claim terminates
 
@@ -15,7 +16,7 @@ pub fn best_parcels(order: [Item]) -> List<Parcel> {
   for count in 1..=order.size {
     invariant plans.size == count
 
-    plans.push(next_plan(order, plans))
+    plans.push(next_plan(order, shelf, plans))
   }
 
   plans[order.size]
@@ -24,34 +25,34 @@ pub fn best_parcels(order: [Item]) -> List<Parcel> {
 // So the review is never of a negative amount of air, however the player pressed.
 pub proof fn no_player_does_better(played: Shift) {
   claim if played.is_over() {
-    total_air(best_parcels(played.order)) <= total_air(played.sealed)
+    total_air(best_parcels(played.order, played.shelf)) <= total_air(played.sealed)
   }
 }
 
 // Tries each parcel that could come last, after the best plan for the items before it.
-fn next_plan(order: [Item], plans: [List<Parcel>]) -> List<Parcel> {
+fn next_plan(order: [Item], shelf: Shelf, plans: [List<Parcel>]) -> List<Parcel> {
   proved require 1 <= plans.size <= order.size
-  proved require every n, plan in plans { is_best(plan, order[..n]) }
-  claim is_best(result, order[..plans.size])
+  proved require every n, plan in plans { is_best(plan, order[..n], shelf) }
+  claim is_best(result, order[..plans.size], shelf)
 
-  proof any_good_can_travel_alone(order[plans.size - 1])
-  prove can_travel(order[plans.size - 1..plans.size])
+  proof any_good_can_travel_alone(order[plans.size - 1], shelf)
+  prove can_travel(order[plans.size - 1..plans.size], shelf)
 
   var choices = List<List<Parcel>>()
   for first in max(0, plans.size - max_items)..plans.size {
     invariant first < plans.size or not choices.is_empty()
-    invariant every plan in choices { items_of(plan) == order[..plans.size] }
+    invariant every plan in choices { ships(plan, order[..plans.size], shelf) }
     invariant every other: List<Parcel> {
-      if items_of(other) == order[..plans.size]
+      if ships(other, order[..plans.size], shelf)
           and other.last() is some(end)
           and plans.size - end.items.size < first {
         any plan in choices { is_as_good(plan, other) }
       }
     }
 
-    if pack(order[first..plans.size]) is some(last) {
+    if pack(order[first..plans.size], shelf) is some(last) {
       prove every other: List<Parcel> {
-        if items_of(other) == order[..plans.size]
+        if ships(other, order[..plans.size], shelf)
             and other.last() is some(end)
             and plans.size - end.items.size == first {
           is_as_good(plans[first] + [last], other)
@@ -73,15 +74,20 @@ spec fn is_as_good(plan: [Parcel], other: [Parcel]) -> Bool {
   air_in(plan) < air_in(other) or (air_in(plan) == air_in(other) and plan.size <= other.size)
 }
 
+// The plan has just these items, in this order, in cartons from this shelf.
+spec fn ships(plan: [Parcel], items: [Item], shelf: Shelf) -> Bool {
+  items_of(plan) == items and every parcel in plan { parcel.shelf == shelf }
+}
+
 // No other way to ship the same items in the same order has less air, or as little in fewer boxes.
-spec fn is_best(plan: [Parcel], items: [Item]) -> Bool {
-  items_of(plan) == items and every other: List<Parcel> {
-    if items_of(other) == items { is_as_good(plan, other) }
+spec fn is_best(plan: [Parcel], items: [Item], shelf: Shelf) -> Bool {
+  ships(plan, items, shelf) and every other: List<Parcel> {
+    if ships(other, items, shelf) { is_as_good(plan, other) }
   }
 }
 
 proof fn same_items_same_air(one: Parcel, other: Parcel) {
-  require one.items == other.items
+  require one.items == other.items, one.shelf == other.shelf
   claim one.air() == other.air()
 
   prove can_hold(one.carton, one.items) and can_hold(other.carton, other.items)
@@ -99,8 +105,8 @@ proof fn best_then_last(
   first: Int,
 ) {
   require 0 <= first <= items.size
-  require is_best(best, items[..first]), last.items == items[first..]
-  require items_of(other) == items,
+  require is_best(best, items[..first], last.shelf), last.items == items[first..]
+  require ships(other, items, last.shelf),
     other.size > 0,
     other[other.size - 1].items.size == last.items.size
   claim is_as_good(best + [last], other)

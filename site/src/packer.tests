@@ -69,7 +69,7 @@ fn with_block(
 }
 
 test "he finds a layout just when the slow model says that there is one" (offered: [Good; 8]) {
-  for carton in [Carton.tiddler, :shoebox, :plank, :hatbox] {
+  for carton in Carton.all.filter(carton => carton != :behemoth) {
     // Goods that have too many squares are passed over, so that the carton ends up nearly full.
     var goods = List<Good>(), spare = carton.width * carton.height
     for good in offered {

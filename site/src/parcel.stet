@@ -1,6 +1,6 @@
 // A parcel is a carton with some items laid out in it. `pack` is the only way to make one, and
 // nothing changes one, so every parcel on the page keeps the rules below.
-import ./cartons { Carton }
+import ./cartons { Carton, Shelf }
 import ./empty_squares { count_empty, each_piece_takes_its_area }
 import ./goods { Item }
 import ./layout { Piece, can_hold, is_layout }
@@ -12,39 +12,41 @@ pub const max_items = 8
 
 pub type Parcel {
   pub readonly items: List<Item>,
+  pub readonly shelf: Shelf,
   pub readonly carton: Carton,
   pub readonly pieces: List<Piece>,
 }
   claim 1 <= @items.size <= max_items
   // Each item is laid out exactly once, inside the carton and clear of the others.
   claim is_layout(@pieces, @items, @carton)
-  // Nobody could get the items into a smaller carton.
-  claim every smaller: Carton {
+  // The carton is from the shelf, and nobody could get the items into a smaller one from there.
+  claim @shelf.cartons.has(@carton)
+  claim every smaller in @shelf.cartons {
     if smaller.area() < @carton.area() { not can_hold(smaller, @items) }
   }
 
-// The items fit on one packing slip, and in some carton.
-pub spec fn can_travel(items: [Item]) -> Bool {
-  1 <= items.size <= max_items and any carton: Carton { can_hold(carton, items) }
+// The items fit on one packing slip, and in some carton from the shelf.
+pub spec fn can_travel(items: [Item], shelf: Shelf) -> Bool {
+  1 <= items.size <= max_items and any carton in shelf.cartons { can_hold(carton, items) }
 }
 
-pub proof fn any_good_can_travel_alone(item: Item) {
-  claim can_travel([item])
+pub proof fn any_good_can_travel_alone(item: Item, shelf: Shelf) {
+  claim can_travel([item], shelf)
 
   prove is_layout([Piece { item, x: 0, y: 0 }], [item], :behemoth)
 }
 
 // Returns none if the items can't travel together.
-pub fn pack(items: [Item]) -> Parcel? {
-  claim if result is some(parcel) { parcel.items == items }
-  claim (result is not none) == can_travel(items)
+pub fn pack(items: [Item], shelf: Shelf) -> Parcel? {
+  claim if result is some(parcel) { parcel.items == items and parcel.shelf == shelf }
+  claim (result is not none) == can_travel(items, shelf)
   claim never panics except ["deep recursion"]
   claim terminates
 
   if items.is_empty() or items.size > max_items { return none }
 
-  for carton in Carton.all {
-    if arrange(items, carton) is some(pieces) { return Parcel { items, carton, pieces } }
+  for carton in shelf.cartons {
+    if arrange(items, carton) is some(pieces) { return Parcel { items, shelf, carton, pieces } }
   }
 
   none

@@ -1,7 +1,9 @@
 import ./goods { Good, numbered }
 import ./parcel { pack }
 
-fn packed(goods: [Good]) -> Parcel { pack(numbered(goods)) else panic("any two goods fit") }
+fn packed(goods: [Good]) -> Parcel {
+  pack(numbered(goods), :usual) else panic("any two goods fit")
+}
 
 test "a small box goes on top, even if it came first" {
   pile = stack([packed([:die]), packed([:baguette])])

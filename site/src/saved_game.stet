@@ -33,12 +33,12 @@ pub fn SavedGame.new(order: OrderNumber, is_daily: Bool, belt: Belt) -> SavedGam
 pub fn SavedGame.belt(self) -> Belt? {
   claim never panics except ["deep recursion"]
 
-  Belt.resume(try Shift.resume(orders.items_for(@order), @box_sizes, @on_bench), @pace)
+  Belt.resume(try Shift.resume(orders.items_for(@order), :usual, @box_sizes, @on_bench), @pace)
 }
 
 // No item is lost, repeated or moved, no seal is taken back, and every layout is as it was.
 pub proof fn a_game_reads_back(order: OrderNumber, is_daily: Bool, played: Belt) {
-  require played.shift.order == orders.items_for(order)
+  require played.shift.order == orders.items_for(order), played.shift.shelf == :usual
   claim json.try_decode<SavedGame>(json.encode(SavedGame(order, is_daily, played))) is some(saved)
     and saved.order == order
     and saved.is_daily == is_daily

@@ -1,18 +1,21 @@
 // One order's way from the belt into sealed parcels. It knows nothing about time.
+import ./cartons { Shelf }
 import ./goods { Item }
 import ./parcel { Parcel, any_good_can_travel_alone, can_travel, pack }
 
 pub type Shift {
   pub readonly order: List<Item>,
+  pub readonly shelf: Shelf,
   pub readonly sealed: List<Parcel> = [],
   pub readonly open: Parcel? = none,
   pub readonly coming: List<Item>,
 }
   // Every item is in exactly one place, and they stay in their order of arrival.
   claim items_of(@sealed) + items_in(@open) + @coming == @order
-  // Each layout follows from its items alone, so the same items can be packed again to get it back.
-  claim every parcel in @sealed { pack(parcel.items) == parcel }
-  claim if @open is some(parcel) { pack(parcel.items) == parcel }
+  // Each parcel is packed from this shelf. Its layout follows from that and its items, so the same
+  // items can be packed again to get it back.
+  claim every parcel in @sealed { pack(parcel.items, @shelf) == parcel }
+  claim if @open is some(parcel) { pack(parcel.items, @shelf) == parcel }
 
 pub spec fn items_of(parcels: [Parcel]) -> [Item] { parcels.flat_map(parcel => parcel.items) }
 
@@ -20,11 +23,11 @@ pub spec fn items_in(open: Parcel?) -> [Item] {
   if open is some(parcel) { parcel.items } else { [] }
 }
 
-pub fn Shift.new(order: [Item]) -> Shift {
-  claim result.order == order and result.coming == order
+pub fn Shift.new(order: [Item], shelf: Shelf) -> Shift {
+  claim result.order == order and result.shelf == shelf and result.coming == order
   claim result.sealed.is_empty() and result.open is none
 
-  Shift { order, coming: order }
+  Shift { order, shelf, coming: order }
 }
 
 // How many items are in each sealed parcel.
@@ -32,17 +35,26 @@ pub fn Shift.box_sizes(self) -> List<Int> { @sealed.map(parcel => parcel.items.s
 
 pub fn Shift.items_on_bench(self) -> Int { @open?.items.size else 0 }
 
-spec fn Shift.has_reached(self, order: [Item], box_sizes: [Int], on_bench: Int) -> Bool {
-  @order == order and @box_sizes() == box_sizes and @items_on_bench() == on_bench
+spec fn Shift.has_reached(
+  self,
+  order: [Item],
+  shelf: Shelf,
+  box_sizes: [Int],
+  on_bench: Int,
+) -> Bool {
+  @order == order
+    and @shelf == shelf
+    and @box_sizes() == box_sizes
+    and @items_on_bench() == on_bench
 }
 
 // The shift that has got this far through an order. It's none if no shift could have.
-pub fn Shift.resume(order: [Item], box_sizes: [Int], on_bench: Int) -> Shift? {
-  claim if result is some(shift) { shift.has_reached(order, box_sizes, on_bench) }
+pub fn Shift.resume(order: [Item], shelf: Shelf, box_sizes: [Int], on_bench: Int) -> Shift? {
+  claim if result is some(shift) { shift.has_reached(order, shelf, box_sizes, on_bench) }
 
   // Whatever has been played comes back just as it was.
   claim every played: Shift {
-    if played.has_reached(order, box_sizes, on_bench) { result == played }
+    if played.has_reached(order, shelf, box_sizes, on_bench) { result == played }
   }
 
   claim never panics except ["deep recursion"]
@@ -51,35 +63,35 @@ pub fn Shift.resume(order: [Item], box_sizes: [Int], on_bench: Int) -> Shift? {
   for i, size in box_sizes {
     invariant items_of(sealed) + coming == order
     invariant sealed.map(parcel => parcel.items.size) == box_sizes[..i]
-    invariant every parcel in sealed { pack(parcel.items) == parcel }
+    invariant every parcel in sealed { pack(parcel.items, shelf) == parcel }
     invariant every played: Shift {
-      if played.has_reached(order, box_sizes, on_bench) { played.sealed[..i] == sealed }
+      if played.has_reached(order, shelf, box_sizes, on_bench) { played.sealed[..i] == sealed }
     }
 
     prove every played: Shift {
-      if played.has_reached(order, box_sizes, on_bench) {
-        pack_first(coming, size) == played.sealed[i]
+      if played.has_reached(order, shelf, box_sizes, on_bench) {
+        pack_first(coming, size, shelf) == played.sealed[i]
       }
     } by {
       packed_from_what_was_coming(played, i, coming)
     }
 
-    sealed.push(try pack_first(coming, size))
+    sealed.push(try pack_first(coming, size, shelf))
     coming = coming[size..]
   }
 
-  if on_bench == 0 { return Shift { order, sealed, coming } }
-  open = try pack_first(coming, on_bench)
-  Shift { order, sealed, open, coming: coming[on_bench..] }
+  if on_bench == 0 { return Shift { order, shelf, sealed, coming } }
+  open = try pack_first(coming, on_bench, shelf)
+  Shift { order, shelf, sealed, open, coming: coming[on_bench..] }
 }
 
-fn pack_first(items: [Item], count: Int) -> Parcel? {
-  if 0 <= count <= items.size { pack(items[..count]) } else { none }
+fn pack_first(items: [Item], count: Int, shelf: Shelf) -> Parcel? {
+  if 0 <= count <= items.size { pack(items[..count], shelf) } else { none }
 }
 
 proof fn packed_from_what_was_coming(played: Shift, box: Int, coming: [Item]) {
   require 0 <= box < played.sealed.size, items_of(played.sealed[..box]) + coming == played.order
-  claim pack_first(coming, played.sealed[box].items.size) == played.sealed[box]
+  claim pack_first(coming, played.sealed[box].items.size, played.shelf) == played.sealed[box]
 
   prove played.sealed == played.sealed[..box] + [played.sealed[box]] + played.sealed[box + 1..]
 }
@@ -92,7 +104,7 @@ pub fn Shift.is_over(self) -> Bool {
 
 // There's a next item, and the slip and some carton have room for it beside those on the bench.
 pub spec fn Shift.can_next_join(self) -> Bool {
-  not @coming.is_empty() and can_travel(items_in(@open) + [@coming[0]])
+  not @coming.is_empty() and can_travel(items_in(@open) + [@coming[0]], @shelf)
 }
 
 // The open parcel as it would be with the next item. It's none if that item can't join it.
@@ -101,13 +113,14 @@ pub fn Shift.with_next(self) -> Parcel? {
   claim if result is some(joined) { joined.items == items_in(@open) + [@coming[0]] }
 
   next = try @coming.first()
-  if @open is some(parcel) { pack(parcel.items + [next]) } else { pack([next]) }
+  if @open is some(parcel) { pack(parcel.items + [next], @shelf) } else { pack([next], @shelf) }
 }
 
 // The next item reaches the packer. If it can't join the open parcel, he seals that himself.
 pub fn Shift.receive(edit self) {
   require not @coming.is_empty()
-  claim @order == old @order and @coming == (old @coming)[1..] and @open is not none
+  claim @order == old @order and @shelf == old @shelf
+  claim @coming == (old @coming)[1..] and @open is not none
   claim if (old self).can_next_join() {
     @sealed == old @sealed and items_in(@open) == items_in(old @open) + [(old @coming)[0]]
   } else {
@@ -120,12 +133,12 @@ pub fn Shift.receive(edit self) {
   claim if (old self).with_next() is some(joined) { @open == joined }
   claim never panics except ["deep recursion"]
 
-  proof any_good_can_travel_alone(@coming[0])
+  proof any_good_can_travel_alone(@coming[0], @shelf)
   if @with_next() is some(joined) {
     @open = joined
   } else {
     @seal()
-    @open = pack([@coming[0]]) else panic("any good can travel alone")
+    @open = pack([@coming[0]], @shelf) else panic("any good can travel alone")
   }
 
   _ = @coming.remove(0)
@@ -133,7 +146,8 @@ pub fn Shift.receive(edit self) {
 
 // Seals the open parcel just as it's laid out. An empty carton is never shipped.
 pub fn Shift.seal(edit self) {
-  claim @order == old @order and @coming == old @coming and @open is none
+  claim @order == old @order and @shelf == old @shelf
+  claim @coming == old @coming and @open is none
   claim if (old @open) is some(shown) {
     @sealed == old @sealed + [shown]
   } else {

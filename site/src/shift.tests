@@ -6,7 +6,7 @@ fn sealed_goods(shift: Shift) -> List<List<Good>> {
 }
 
 test "a press seals the box, and the next item starts another" {
-  var shift = Shift(numbered([:duck, :sardines, :banana]))
+  var shift = Shift(numbered([:duck, :sardines, :banana]), :usual)
   shift.receive()
   shift.receive()
   shift.seal()
@@ -17,7 +17,7 @@ test "a press seals the box, and the next item starts another" {
 }
 
 test "a press with nothing to seal does nothing" {
-  var shift = Shift(numbered([:duck, :die]))
+  var shift = Shift(numbered([:duck, :die]), :usual)
   shift.seal()
   shift.receive()
   shift.seal()
@@ -26,7 +26,7 @@ test "a press with nothing to seal does nothing" {
 }
 
 test "a ninth item makes the packer seal the first eight" {
-  var shift = Shift(numbered([Good.die; 9]))
+  var shift = Shift(numbered([Good.die; 9]), :usual)
   for _ in 0..8 { shift.receive() }
   expect shift.sealed.is_empty() and shift.with_next() is none
   shift.receive()
@@ -38,7 +38,7 @@ test "every item is shipped, whenever the player presses" (
   number: OrderNumber,
   presses: [Bool; 36],
 ) {
-  var shift = Shift(orders.items_for(number))
+  var shift = Shift(orders.items_for(number), :usual)
   for is_pressed in presses {
     shift.receive()
     if is_pressed { shift.seal() }
@@ -56,23 +56,24 @@ test "a shift resumes just as it was, at any moment of any play" (
   presses: [Bool; 36],
   arrived: ItemCount,
 ) {
-  var shift = Shift(orders.items_for(number))
+  var shift = Shift(orders.items_for(number), :usual)
   for is_pressed in presses[..arrived] {
     shift.receive()
     if is_pressed { shift.seal() }
   }
 
-  expect Shift.resume(shift.order, shift.box_sizes(), shift.items_on_bench()) == shift
+  expect Shift.resume(shift.order, :usual, shift.box_sizes(), shift.items_on_bench()) == shift
 }
 
 test "a shift that no play could give isn't resumed" {
   order = orders.items_for(1)
-  expect Shift.resume(order, [8, 8, 8, 8], 4) is not none
-  expect Shift.resume(order, [8, 8, 8, 8], 5) is none
-  expect Shift.resume(order, [8, 8, 8, 8, 5], 0) is none
+  expect Shift.resume(order, :usual, [8, 8, 8, 8], 4) is not none
+  expect Shift.resume(order, :usual, [8, 8, 8, 8], 5) is none
+  expect Shift.resume(order, :usual, [8, 8, 8, 8, 5], 0) is none
   for size in [-1, 9, 37, Int.max_value()] {
-    expect Shift.resume(order, [size], 0) is none and Shift.resume(order, [1], size) is none
+    expect Shift.resume(order, :usual, [size], 0) is none
+      and Shift.resume(order, :usual, [1], size) is none
   }
 
-  expect Shift.resume(order, [5, 0, 1], 0) is none
+  expect Shift.resume(order, :usual, [5, 0, 1], 0) is none
 }

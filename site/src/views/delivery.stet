@@ -19,7 +19,7 @@ table Packing | label: Str {
 
 pub view Delivery() {
   var packing = Packing.yours
-  live best = best_parcels(game.shift.order)
+  live best = best_parcels(game.shift.order, game.shift.shelf)
   live shown = if @packing == :yours { game.shift.sealed } else { @best }
 
   <div class="delivery">

@@ -21,7 +21,7 @@ pub view Primer() {
 }
 
 view Example(goods: [Good], title: Str, children: view()) {
-  live parcel = pack(numbered(goods)) else panic("the examples all fit")
+  live parcel = pack(numbered(goods), :usual) else panic("the examples all fit")
 
   <figure>
     <div class="picture" class.huge={@parcel.carton == :behemoth}>

@@ -59,7 +59,7 @@ test "the best possible is drawn square for square as it's packed" {
   play(tab, careless)
   tab.click("The best possible")
   boxes = unboxed(tab)
-  parcels = best_parcels(orders.items_for(1))
+  parcels = best_parcels(orders.items_for(1), :usual)
   expect boxes.size == parcels.size
   for i, parcel in parcels {
     expect boxes[i].goods == parcel.items.map(item => Text(item.good.name))

@@ -14,7 +14,7 @@ import ./unboxing { Unboxing }
 pub view Warehouse() {
   <div class="warehouse">
     <Bench/>
-    <Rack in_use={game.shift.open?.carton}/>
+    <Rack shelf={game.shift.shelf} in_use={game.shift.open?.carton}/>
     <Conveyor/>
   </div>
   <Controls/>

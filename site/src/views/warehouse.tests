@@ -81,7 +81,7 @@ test "each sticker in the pile is on a box of its own carton's size" {
     "{size} {tab.texts(css("{box} .sticker"))[0]}"
   })
 
-  packed = best_parcels(orders.items_for(1))
+  packed = best_parcels(orders.items_for(1), :usual)
     .map(parcel => "{parcel.carton.width}×{parcel.carton.height} {parcel.air()}")
   expect drawn.sorted() == packed.sorted()
 }
