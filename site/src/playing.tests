@@ -57,3 +57,16 @@ pub const careless: List<Int> = [8, 8, 8, 8, 4]
 
 // For order 1, these ship 13 squares of air.
 pub const flawless: List<Int> = [5, 1, 2, 5, 3, 1, 3, 3, 2, 7, 4]
+
+// For the days of week 1, these ship 13, 9, 13, 19 and 26 squares of air.
+pub const flawless_week: List<List<Int>> = [
+  flawless,
+  [4, 1, 3, 4, 3, 3, 4, 3, 3, 2, 6],
+  [1, 1, 5, 5, 4, 4, 4, 3, 4, 1, 2, 2],
+  [4, 1, 3, 6, 4, 5, 4, 6, 3],
+  [4, 1, 6, 5, 3, 2, 2, 1, 3, 2, 1, 3, 3],
+]
+
+// On Monday of week 1, these ship all 83 squares that are granted, and one more than that.
+pub const just_enough: List<Int> = [5, 2, 4, 8, 2, 2, 3, 5, 5]
+pub const one_too_many: List<Int> = [1, 3, 2, 6, 6, 4, 4, 2, 8]
