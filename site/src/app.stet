@@ -43,10 +43,16 @@ view Masthead() {
 }
 
 view OrderLine() {
-  live is_todays = game.order_number == game.todays_number
+  live is_todays = game.week is none and game.order_number == game.todays_number
 
   <p>
-    if @is_todays { "Today's order" } else { "Order {game.order_number}" }
+    if game.week is some(week) {
+      "Week {week.number}, {week.day.label}"
+    } else if @is_todays {
+      "Today's order"
+    } else {
+      "Order {game.order_number}"
+    }
     if game.personal_best is some(air) { " · Your best: {air} air" }
     if not @is_todays and game.phase is :ready | :delivered {
       " · " <a href="?order={game.todays_number}">"Today's order"</a>

@@ -10,6 +10,7 @@ import ./parcel { total_air }
 import ./records { Records }
 import ./saved_game { SavedGame }
 import ./sound
+import ./week { Week, read_week_number }
 
 // If the browser stalls, the belt stalls with it, so that the player loses no chance to seal.
 const longest_frame_ms = 100
@@ -18,6 +19,7 @@ pub type Phase = ready | playing | paused | delivered
 
 pub var todays_number = number_for_today()
 live linked_number = orders.read_number(router.query("order") else "")
+live linked_week = read_week_number(router.query("week") else "")
 live linked_pace = Pace.from_name(router.query("pace") else "")
 
 // This stays as it was when the page loaded, so that midnight takes nobody's game away.
@@ -28,10 +30,20 @@ live usual_pace = storage.slot("pace", Pace.weekday)
 live saved_records = storage.slot("records", Records {})
 
 pub var phase = Phase.ready
-pub var belt = Belt(orders.items_for(@order_number), :usual, @usual_pace.value)
+
+// It's none for a single order. In a week, the belt has today's shift.
+pub var week = @linked_week.map(number => Week(number))
+pub var belt = new_belt(@usual_pace.value)
+tested claim if @week is some(week) { week.is_today(@belt.shift) }
+
 pub live shift = @belt.shift
 pub live pace = @belt.pace
-pub live personal_best = @saved_records.value.best(@order_number, @pace)
+pub live personal_best = if @week is none { @saved_records.value.best(@order_number, @pace) } else { none }
+
+fn new_belt(chosen: Pace) -> Belt {
+  if @week is some(week) { return Belt.resume(week.new_shift(), chosen) }
+  Belt(orders.items_for(@order_number), :usual, chosen)
+}
 
 pub fn start() {
   @phase = :playing
@@ -58,13 +70,14 @@ pub fn pause() {
 pub fn reset() { start_afresh(@pace) }
 
 fn start_afresh(chosen: Pace) {
-  @belt = Belt(orders.items_for(@order_number), :usual, chosen)
+  @week = @linked_week.map(number => Week(number))
+  @belt = new_belt(chosen)
   @phase = :ready
   saved_game.erase()
 }
 
 pub fn choose_pace(chosen: Pace) {
-  @belt = Belt(@shift.order, @shift.shelf, chosen)
+  @belt = new_belt(chosen)
   @usual_pace.set(chosen)
 }
 
@@ -74,11 +87,12 @@ pub fn go_to_new_order() {
   router.push("?order={number}")
 }
 
-// The address names the order. The tab's game goes on if it's of that order, and is dropped if not.
+// The address names a week or an order. The tab's game goes on if it's of that, and is dropped if not.
 task follow_address {
-  restart on @order_number
+  restart on @linked_week, @order_number
 
   @belt = saved_belt() else return start_afresh(@linked_pace else @pace)
+  @week = none
   @phase = if @shift.is_over() { :delivered } else { :paused }
 }
 
@@ -91,11 +105,12 @@ task catch_up_on_return {
 
 fn saved_belt() -> Belt? {
   saved = try saved_game.load()
-  if saved.order == @order_number { saved.belt() } else { none }
+  if @linked_week is none and saved.order == @order_number { saved.belt() } else { none }
 }
 
 // A reload after midnight takes nobody's game away either, unless it's over.
 fn unfinished_daily_order() -> OrderNumber? {
+  if @linked_week is not none { return none }
   saved = try saved_game.load()
   if not saved.is_daily or (try saved.belt()).shift.is_over() { return none }
   if (@linked_number else saved.order) == saved.order { saved.order } else { none }
@@ -119,11 +134,12 @@ task check_date_on_return {
 }
 
 fn save() {
+  if @week is not none { return }
   saved_game.store(SavedGame(@order_number, @order_number == @default_number, @belt))
 }
 
 task save_record {
-  run while @shift.is_over()
+  run while @shift.is_over() and @week is none
 
   (number, played_at, air) = (@order_number, @pace, total_air(@shift.sealed))
   @saved_records.change(it => it.add(number, played_at, air))

@@ -70,3 +70,16 @@ pub const flawless_week: List<List<Int>> = [
 // On Monday of week 1, these ship all 83 squares that are granted, and one more than that.
 pub const just_enough: List<Int> = [5, 2, 4, 8, 2, 2, 3, 5, 5]
 pub const one_too_many: List<Int> = [1, 3, 2, 6, 6, 4, 4, 2, 8]
+
+pub fn open_week_one() -> BrowserTab {
+  tab = open_order_one()
+  tab.visit("/?week=1")
+  tab.set_frame_rate(10)
+  tab
+}
+
+pub fn air_left(tab: BrowserTab) -> Text { tab.texts(css("dd .air-left")).join("") }
+
+pub fn order_line(tab: BrowserTab) -> Text { tab.texts(css("hgroup p"))[0] }
+
+pub fn chosen_pace(tab: BrowserTab) -> Text { tab.texts(css("[aria-pressed=true]"))[0] }

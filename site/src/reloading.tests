@@ -2,7 +2,7 @@
 import test_tabs { BrowserTab, css, open_tab, wait }
 
 import ./playing {
-  careless, flawless, hurry_in, let_in, on_bench, open_order_one, play, seal_boxes, start_order_one,
+  careless, flawless, hurry_in, let_in, on_bench, open_order_one, order_line, play, seal_boxes, start_order_one,
 }
 
 with test_tabs
@@ -216,8 +216,6 @@ fn start_on_march_first(address: Str) -> BrowserTab {
   tab.click("Start the belt")
   tab
 }
-
-fn order_line(tab: BrowserTab) -> Text { tab.texts(css("hgroup p"))[0] }
 
 test "after midnight, an unfinished game comes back under its number, until it's dropped" {
   tab = start_on_march_first(each("/", "/?order=20270301"))

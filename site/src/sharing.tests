@@ -1,11 +1,9 @@
-import test_tabs { BrowserTab, css, open_tab, wait }
+import test_tabs { css, open_tab, wait }
 
 import ./belt { Pace }
-import ./playing { careless, open_order_one, play }
+import ./playing { careless, chosen_pace, open_order_one, play }
 
 with test_tabs
-
-fn chosen_pace(tab: BrowserTab) -> Text { tab.texts(css("[aria-pressed=true]"))[0] }
 
 test "a copied link opens at the pace that was played, and leaves the friend's usual one alone" {
   (pace, query) = each(

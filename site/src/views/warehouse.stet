@@ -5,6 +5,7 @@ import ../game
 import ../presses
 import ./bench { Bench }
 import ./conveyor { Conveyor }
+import ./morning { Morning }
 import ./pace_picker { PacePicker }
 import ./primer { Primer }
 import ./rack { Rack }
@@ -19,7 +20,7 @@ pub view Warehouse() {
   </div>
   <Controls/>
   if game.phase == :ready {
-    <Primer/>
+    if game.week is some(week) { <Morning week={week}/> } else { <Primer/> }
   } else {
     <div class="wide-only"><Unboxing parcels={game.shift.sealed} is_small={true}/></div>
   }
