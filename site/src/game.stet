@@ -38,6 +38,7 @@ tested claim if @week is some(week) { week.is_today(@belt.shift) }
 
 pub live shift = @belt.shift
 pub live pace = @belt.pace
+pub live can_choose_pace = @phase == :ready and (@week?.day else :monday) == :monday
 pub live personal_best = if @week is none { @saved_records.value.best(@order_number, @pace) } else { none }
 
 fn new_belt(chosen: Pace) -> Belt {
@@ -76,7 +77,15 @@ fn start_afresh(chosen: Pace) {
   saved_game.erase()
 }
 
+pub fn next_day() {
+  tomorrow = @week?.next_day(@shift) else return
+  @belt = Belt.resume(tomorrow.new_shift(), @pace)
+  @week = tomorrow
+  @phase = :ready
+}
+
 pub fn choose_pace(chosen: Pace) {
+  if not @can_choose_pace { return }
   @belt = new_belt(chosen)
   @usual_pace.set(chosen)
 }

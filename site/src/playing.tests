@@ -83,3 +83,21 @@ pub fn air_left(tab: BrowserTab) -> Text { tab.texts(css("dd .air-left")).join("
 pub fn order_line(tab: BrowserTab) -> Text { tab.texts(css("hgroup p"))[0] }
 
 pub fn chosen_pace(tab: BrowserTab) -> Text { tab.texts(css("[aria-pressed=true]"))[0] }
+
+// Plays from a morning until the delivery's buttons work.
+pub fn work_day(tab: BrowserTab, box_sizes: [Int]) {
+  tab.click("Start the belt")
+  play(tab, box_sizes)
+}
+
+// Plays this many days of week 1 flawlessly, and stops on the next morning.
+pub fn work_flawless_days(tab: BrowserTab, count: Int) {
+  for box_sizes in flawless_week[..count] {
+    work_day(tab, box_sizes)
+    tab.click("Next day")
+  }
+}
+
+pub fn time_card(tab: BrowserTab) -> List<Text> {
+  tab.texts(css(".time-card td")).chunks(4).map(cells => cells.join(" "))
+}

@@ -21,7 +21,17 @@ dl { display: block; margin: 0; }
 dl div { display: flex; justify-content: space-between; padding: 0.25rem 0; border-top: 1px dashed #c9b99c; }
 dd { margin: 0; font-weight: 700; }
 
-.row button { flex: auto; height: 2.75rem; }
+.row > :global(button) { flex: auto; height: 2.75rem; }
+
+/* In a week the note shares its column with the time card. */
+.in-week .note { gap: 0.5rem; padding-block: 0.75rem; }
+.in-week h2 strong { display: inline; font-size: 2.2rem; }
+.in-week > :global(.doorstep) { grid-row: span 2; height: 100%; }
+
+@media (max-width: 900px) {
+  .in-week > :global(.doorstep) { grid-row: auto; }
+  .evening { grid-column: 1 / -1; }
+}
 
 @media (max-width: 900px) and (orientation: portrait) {
   .delivery { grid-template-columns: minmax(0, 1fr); }

@@ -18,6 +18,7 @@ pub view Doorstep(parcels: [Parcel]) {
   <svg
     class="doorstep"
     viewBox="{(@left + @right - @width) / 2 - 45} {30 - @height} {@width} {@height}"
+    preserveAspectRatio="xMidYMax"
     role="img"
     aria-label="A doorstep with a pile of {parcels.size.with_noun("box", "boxes")}"
   >

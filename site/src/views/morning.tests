@@ -2,7 +2,8 @@
 import test_tabs { css, open_tab, wait }
 
 import ../playing {
-  air_left, chosen_pace, coming_up, hurry_in, let_in, on_bench, open_week_one, order_line,
+  air_left, chosen_pace, coming_up, flawless_week, hurry_in, let_in, on_bench, open_week_one,
+  order_line, play, work_day, work_flawless_days,
 }
 
 with test_tabs
@@ -55,4 +56,83 @@ test "the link to today's order leaves the week, and Back returns to it" {
   expect order_line(tab) == "Today's order" and air_left(tab) == ""
   tab.back()
   expect order_line(tab) == "Week 1, Monday · Today's order" and air_left(tab) == "83"
+}
+
+test "each later morning pictures its swap, shelves the day's cartons and keeps Monday's pace" {
+  set_time_limit(120s)
+  tab = open_week_one()
+  tab.click("Black Friday")
+  for day, (name, left, goes, comes, shelf) in [
+    (
+      "Tuesday",
+      "129",
+      "Plank 7×2",
+      "Drawer 6×3",
+      "Tiddler 3×2, Shoebox 4×3, Drawer 6×3, Hatbox 5×5",
+    ),
+    (
+      "Wednesday",
+      "163",
+      "Shoebox 4×3",
+      "Pizza box 4×4",
+      "Tiddler 3×2, Pizza box 4×4, Drawer 6×3, Hatbox 5×5",
+    ),
+    (
+      "Thursday",
+      "189",
+      "Tiddler 3×2",
+      "Cube 3×3",
+      "Cube 3×3, Pizza box 4×4, Drawer 6×3, Hatbox 5×5",
+    ),
+    (
+      "Friday",
+      "206",
+      "Hatbox 5×5",
+      "Sleeve 10×2",
+      "Cube 3×3, Pizza box 4×4, Drawer 6×3, Sleeve 10×2",
+    ),
+  ] {
+    work_day(tab, flawless_week[day])
+    tab.click("Next day")
+    wait(5s)
+    expect order_line(tab) == "Week 1, {name} · Today's order"
+    expect air_left(tab) == left and on_bench(tab) == ""
+    expect tab.texts(css(".swap figcaption")) == ["Goes: {goes}", "Comes: {comes}"]
+    expect tab.texts(css(".rack li")).join(", ") == "{shelf}, Behemoth 11×8"
+    expect tab.count(css(".primer, .segmented")) == 0
+    expect tab.is_visible("The pace is Black Friday all week.")
+  }
+
+  tab.click("Start the belt")
+  hurry_in(tab, 1)
+  expect on_bench(tab) == "Cube · 8 air"
+  hurry_in(tab, 4)
+  expect on_bench(tab) == "Behemoth · 66 air"
+  tab.click("Pause")
+  tab.click("Start the week over")
+  expect order_line(tab) == "Week 1, Monday · Today's order"
+  expect air_left(tab) == "83" and chosen_pace(tab) == "Black Friday"
+}
+
+test "the packer, his hints and the best possible go by Tuesday's cartons, but order 2 doesn't" {
+  set_time_limit(120s)
+  tab = open_week_one()
+  tab.click("Training")
+  work_flawless_days(tab, 1)
+  expect coming_up(tab).starts_with(
+    "Coming up: hot sauce, 1 by 2; banana, 3 by 1; dartboard, 3 by 3; doughnut, 2 by 2;"
+  )
+  tab.click("Start the belt")
+  hurry_in(tab, 3)
+  expect on_bench(tab) == "Drawer · 4 air" and tab.is_visible("One more: Drawer, 0 air.")
+  play(tab, [1] + flawless_week[1][1..])
+  expect tab.texts(css(".note dd"))[2] == "9"
+  expect tab.has_text(css("q"), "Nobody could have packed it better.")
+
+  tab.visit("/?order=2")
+  tab.click("Start the belt")
+  hurry_in(tab, 3)
+  expect on_bench(tab) == "Hatbox · 11 air"
+  play(tab, [5, 8, 8, 8, 4])
+  expect tab.texts(css(".note dd"))[2] == "18"
 }

@@ -30,7 +30,11 @@ pub view Warehouse() {
 view Controls() {
   <div class="controls">
     if game.phase == :ready {
-      <PacePicker class="before setting"/>
+      if game.can_choose_pace {
+        <PacePicker class="before setting"/>
+      } else {
+        <p class="before setting muted">"The pace is " <strong>{game.pace.label}</strong> " all week."</p>
+      }
       <button class="primary big" on.click={game.start()}>
         "Start the belt" <Key name="Space"/>
       </button>
