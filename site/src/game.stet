@@ -8,7 +8,7 @@ import ./belt { Belt, Pace }
 import ./orders { OrderNumber }
 import ./parcel { total_air }
 import ./records { Records }
-import ./saved_game { SavedGame }
+import ./saved_game { SavedGame, SavedWeek }
 import ./sound
 import ./week { Week, read_week_number }
 
@@ -82,6 +82,7 @@ pub fn next_day() {
   @belt = Belt.resume(tomorrow.new_shift(), @pace)
   @week = tomorrow
   @phase = :ready
+  save()
 }
 
 pub fn choose_pace(chosen: Pace) {
@@ -100,9 +101,8 @@ pub fn go_to_new_order() {
 task follow_address {
   restart on @linked_week, @order_number
 
-  @belt = saved_belt() else return start_afresh(@linked_pace else @pace)
-  @week = none
-  @phase = if @shift.is_over() { :delivered } else { :paused }
+  is_resumed = if @linked_week is none { resume_order() } else { resume_week() }
+  if not is_resumed { start_afresh(@linked_pace else @pace) }
 }
 
 // Back can bring a page out of the browser's cache just as it was left, though the tab's game has
@@ -112,15 +112,31 @@ task catch_up_on_return {
   await until false
 }
 
-fn saved_belt() -> Belt? {
-  saved = try saved_game.load()
-  if @linked_week is none and saved.order == @order_number { saved.belt() } else { none }
+fn resume_order() -> Bool {
+  saved = saved_game.load<SavedGame>() else return false
+  if saved.order != @order_number { return false }
+  @belt = saved.belt() else return false
+  @week = none
+  @phase = phase_on_return()
+  true
 }
+
+fn resume_week() -> Bool {
+  saved = saved_game.load<SavedWeek>() else return false
+  if saved.week != @linked_week { return false }
+  (resumed_week, resumed_belt) = saved.resume() else return false
+  @week = resumed_week
+  @belt = resumed_belt
+  @phase = if saved.is_morning { :ready } else { phase_on_return() }
+  true
+}
+
+fn phase_on_return() -> Phase { if @shift.is_over() { :delivered } else { :paused } }
 
 // A reload after midnight takes nobody's game away either, unless it's over.
 fn unfinished_daily_order() -> OrderNumber? {
   if @linked_week is not none { return none }
-  saved = try saved_game.load()
+  saved = try saved_game.load<SavedGame>()
   if not saved.is_daily or (try saved.belt()).shift.is_over() { return none }
   if (@linked_number else saved.order) == saved.order { saved.order } else { none }
 }
@@ -143,8 +159,11 @@ task check_date_on_return {
 }
 
 fn save() {
-  if @week is not none { return }
-  saved_game.store(SavedGame(@order_number, @order_number == @default_number, @belt))
+  if @week is some(week) {
+    saved_game.store(SavedWeek(week, @phase == :ready, @belt))
+  } else {
+    saved_game.store(SavedGame(@order_number, @order_number == @default_number, @belt))
+  }
 }
 
 task save_record {

@@ -1,5 +1,8 @@
 // Steps and questions that the page tests share.
+import json
 import test_tabs { BrowserTab, becomes_true, css, open_tab, wait }
+
+import ./saved_game { SavedWeek }
 
 // Order 1 begins: banana 3×1, clock 2×2, sardines 2×1, trumpet 5×2, clock 2×2, television 4×3,
 // sunglasses 2×1, lava lamp 1×3, baguette 5×1.
@@ -100,4 +103,24 @@ pub fn work_flawless_days(tab: BrowserTab, count: Int) {
 
 pub fn time_card(tab: BrowserTab) -> List<Text> {
   tab.texts(css(".time-card td")).chunks(4).map(cells => cells.join(" "))
+}
+
+// Week 1 as its tab keeps it, which is a quick way to a later day.
+pub fn saved_week(earlier_days: List<List<Int>>, box_sizes: List<Int>) -> Text {
+  json.encode(SavedWeek {
+    week: 1,
+    pace: :weekday,
+    earlier_days,
+    is_morning: box_sizes.is_empty(),
+    box_sizes,
+    on_bench: 0,
+  })
+}
+
+// Opens week 1 after flawless days, with these boxes sealed on the next. With none, it's morning.
+pub fn open_after_days(count: Int, box_sizes: List<Int> = []) -> BrowserTab {
+  tab = open_week_one()
+  tab.store(:session, "game", saved_week(flawless_week[..count], box_sizes))
+  tab.reload()
+  tab
 }

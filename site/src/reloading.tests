@@ -2,7 +2,8 @@
 import test_tabs { BrowserTab, css, open_tab, wait }
 
 import ./playing {
-  careless, flawless, hurry_in, let_in, on_bench, open_order_one, order_line, play, seal_boxes, start_order_one,
+  careless, flawless, hurry_in, let_in, on_bench, open_order_one, order_line, play, seal_boxes,
+  start_order_one,
 }
 
 with test_tabs

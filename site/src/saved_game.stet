@@ -1,10 +1,12 @@
 // What a tab keeps of its game, to get it back after a reload. The items follow from the order's
 // number, and the layouts from the items, so it only has to say where the seals came.
+// A tab has one game, so an order and a week are kept under the same key.
 import json { Json }
 
 import ./belt { Belt, Pace }
 import ./orders { OrderNumber }
 import ./shift { Shift }
+import ./week { Week, WeekNumber }
 
 const storage_key = "game"
 
@@ -47,17 +49,66 @@ pub proof fn a_game_reads_back(order: OrderNumber, is_daily: Bool, played: Belt)
     and resumed.pace == played.pace
 }
 
+// The allowance isn't saved. It's worked out again from the boxes, so no day can count twice.
+pub data SavedWeek {
+  week: WeekNumber,
+  pace: Pace,
+  // The sizes of the boxes on each day before today.
+  earlier_days: List<List<Int>>,
+  // Today's belt hasn't been started.
+  is_morning: Bool,
+  box_sizes: List<Int>,
+  on_bench: Int,
+}
+
+pub SavedWeek is Json { is_saved = true }
+
+pub fn SavedWeek.new(week: Week, is_morning: Bool, belt: Belt) -> SavedWeek {
+  SavedWeek {
+    week: week.number,
+    pace: belt.pace,
+    earlier_days: week.box_sizes(),
+    is_morning,
+    box_sizes: belt.shift.box_sizes(),
+    on_bench: belt.shift.items_on_bench(),
+  }
+}
+
+// It's none if no play of the week could have come to this.
+pub fn SavedWeek.resume(self) -> (Week, Belt)? {
+  claim if result is some((week, belt)) { week.is_today(belt.shift) }
+
+  if @is_morning and (not @box_sizes.is_empty() or @on_bench != 0) { return none }
+  week = try Week.resume(@week, @earlier_days)
+  belt = Belt.resume(try week.resume_shift(@box_sizes, @on_bench), @pace)
+  (week, belt)
+}
+
+// The same goes for every day of a week, and so for its time card and the air that's left.
+pub proof fn a_week_reads_back(week: Week, is_morning: Bool, played: Belt) {
+  require week.is_today(played.shift)
+  require if is_morning { played.shift.sealed.is_empty() and played.shift.open is none }
+  claim json.try_decode<SavedWeek>(json.encode(SavedWeek(week, is_morning, played))) is some(saved)
+    and saved.week == week.number
+    and saved.is_morning == is_morning
+    and saved.resume() is some((resumed_week, resumed))
+    and resumed_week == week
+    and resumed.shift == played.shift
+    and resumed.pace == played.pace
+}
+
 // A save that fails takes the one before with it, which would bring back an earlier moment.
-pub fn store(saved: SavedGame) {
+pub fn store<Saved: Json>(saved: Saved) {
   if not Storage.set(:session, storage_key, json.encode(saved)) { erase() }
 }
 
 pub fn erase() { _ = Storage.set(:session, storage_key, none) }
 
-pub fn load() -> SavedGame? {
+// It's none if the tab has no game of that kind.
+pub fn load<Saved: Json + Owned>() -> Saved? {
   text = try Storage.get(:session, storage_key)
 
   // A browser that refuses every change may have refused to erase this when it went out of date.
   if not Storage.set(:session, storage_key, text) { return none }
-  json.try_decode<SavedGame>(text)
+  json.try_decode<Saved>(text)
 }

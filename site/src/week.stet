@@ -94,6 +94,28 @@ pub fn Week.next_day(self, today: Shift) -> Week? {
   }
 }
 
+// How many items were in each box, on each day before today.
+pub fn Week.box_sizes(self) -> List<List<Int>> { @worked.map(shift => shift.box_sizes()) }
+
+// Today's shift, once it has got this far. It's none if no shift could have.
+pub fn Week.resume_shift(self, box_sizes: [Int], on_bench: Int) -> Shift? {
+  claim if result is some(shift) { @is_today(shift) }
+
+  Shift.resume(orders.items_for(order_on(@number, @day)), @day.shelf, box_sizes, on_bench)
+}
+
+// Works these days again, by the same rules. It's none if they couldn't have led to another morning.
+pub fn Week.resume(number: WeekNumber, box_sizes: [List<Int>]) -> Week? {
+  // Whatever has been played comes back just as it was.
+  claim every played: Week {
+    if played.number == number and played.box_sizes() == box_sizes { result == played }
+  }
+
+  var week = Week(number)
+  for sizes in box_sizes { week = try week.next_day(try week.resume_shift(sizes, 0)) }
+  week
+}
+
 // Whoever reaches a morning, and ships the best possible from then on, is never sacked.
 pub proof fn the_job_can_always_be_kept(week: Week, today: Shift) {
   require week.is_today(today), today.sealed == best_parcels(today.order, today.shelf)

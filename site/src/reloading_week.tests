@@ -1,0 +1,145 @@
+// A week outlasts a reload of its own tab.
+import test_tabs { BrowserTab, css, open_tab, wait }
+
+import ./playing {
+  air_left, careless, chosen_pace, flawless, flawless_week, hurry_in, just_enough, on_bench,
+  one_too_many, open_after_days, open_week_one, order_line, saved_week, seal_boxes, start_order_one,
+  time_card, work_day,
+}
+
+with test_tabs
+
+fn is_fresh_monday(tab: BrowserTab) -> Bool {
+  order_line(tab).starts_with("Week 1, Monday")
+    and tab.is_visible("Start the belt")
+    and tab.texts(css(".tally dd"))[..4] == ["83", "0", "0", "36"]
+    and on_bench(tab) == ""
+}
+
+test "a week comes back at a delivery, in the morning and under way, until it's started over" {
+  set_time_limit(120s)
+  tab = open_week_one()
+  tab.click("Black Friday")
+  work_day(tab, flawless)
+  open_tab("/").click("Training")
+  tab.reload()
+  expect air_left(tab) == "70" and time_card(tab) == ["Monday 83 13 70"]
+  wait(2s)
+  tab.click("Next day")
+  tab.reload()
+  expect order_line(tab) == "Week 1, Tuesday · Today's order" and air_left(tab) == "129"
+  expect tab.is_visible("Start the belt") and tab.count(css(".segmented")) == 0
+
+  tab.click("Start the belt")
+  seal_boxes(tab, [1])
+  tab.reload()
+  expect tab.is_visible("Tea break") and tab.texts(css(".tally dd"))[..4] == ["125", "4", "1", "35"]
+  expect is_fresh_monday(open_tab("/?week=1"))
+
+  // The second item takes just under 2 seconds on Black Friday, and over 3 at the other paces.
+  tab.click("Back to work")
+  wait(2200ms)
+  expect tab.texts(css(".tally dd"))[3] == "34"
+  tab.click("Pause")
+  tab.click("Start the week over")
+  expect is_fresh_monday(tab) and chosen_pace(tab) == "Black Friday"
+  tab.reload()
+  expect is_fresh_monday(tab)
+}
+
+test "a reload at every turn of a week counts each day once" {
+  set_time_limit(180s)
+  tab = open_week_one()
+  for day, box_sizes in flawless_week {
+    tab.reload()
+    expect air_left(tab) == ["83", "129", "163", "189", "206"][day]
+    tab.click("Start the belt")
+    for size in box_sizes {
+      hurry_in(tab, size)
+      shown = (air_left(tab), on_bench(tab))
+      tab.reload()
+      tab.click("Back to work")
+      expect (air_left(tab), on_bench(tab)) == shown
+      tab.press("space")
+    }
+
+    tab.reload()
+    wait(2s)
+    if day < 4 { tab.click("Next day") }
+  }
+
+  expect time_card(tab) == [
+    "Monday 83 13 70",
+    "Tuesday 59 9 120",
+    "Wednesday 43 13 150",
+    "Thursday 39 19 170",
+    "Friday 36 26 180",
+  ]
+}
+
+test "a sacking outlasts a reload" {
+  tab = open_week_one()
+  work_day(tab, careless)
+  tab.reload()
+  expect time_card(tab) == ["Monday 83 192 −109"] and not tab.is_visible("Next day")
+}
+
+test "a link to the same week keeps it, whatever pace or order it names" {
+  tab = open_after_days(2)
+  tab.visit("/?week=1&order=7&pace=training")
+  expect air_left(tab) == "163" and tab.is_visible("The pace is Weekday all week.")
+}
+
+test "going to another week or an order drops the week for good" {
+  tab = open_after_days(1)
+  away = each("/?week=2", "/?order=2", "/?order=1", "/", "by the link")
+  if away == "by the link" { tab.click("Today's order") } else { tab.visit(away) }
+  expect tab.is_visible("Start the belt") and tab.count(css(".segmented")) == 1
+  if each(false, true) { tab.back() } else { tab.visit("/?week=1") }
+  expect is_fresh_monday(tab)
+}
+
+test "an order's game isn't taken for Monday's, and going to a week drops it" {
+  tab = start_order_one()
+  seal_boxes(tab, [1])
+  tab.visit("/?week=1&order=1")
+  expect is_fresh_monday(tab)
+  tab.visit("/?order=1")
+  expect tab.is_visible("Start the belt")
+}
+
+test "a saved week that can't be read, or that no play could give, means a fresh Monday" {
+  tab = open_week_one()
+  saved = saved_week([just_enough], [4])
+  tab.store(:session, "game", saved)
+  tab.reload()
+  expect air_left(tab) == "59" and tab.is_visible("Tea break")
+  for damaged in [
+    saved[..40],
+    saved.replace("weekday", "sunday"),
+    saved.replace(`"week":1`, `"week":0`),
+    saved.replace(`"is_morning":false`, `"is_morning":true`),
+    saved_week([flawless], []).replace(`"on_bench":0`, `"on_bench":1`),
+    saved_week([one_too_many], []),
+    saved_week([one_too_many, flawless_week[1]], [1]),
+    saved_week([flawless[..10]], []),
+    saved_week([[]], []),
+    saved_week([flawless], [9]),
+    saved_week([flawless + [1]], []),
+    saved_week(flawless_week, []),
+  ] {
+    tab.store(:session, "game", damaged)
+    tab.reload()
+    expect is_fresh_monday(tab)
+  }
+}
+
+test "if the browser won't save the next morning, the week goes on, and a reload starts afresh" {
+  tab = open_after_days(1, box_sizes: flawless_week[1])
+  wait(2s)
+  tab.set_storage_full(true)
+  tab.click("Next day")
+  expect air_left(tab) == "163"
+  tab.reload()
+  expect is_fresh_monday(tab)
+}
