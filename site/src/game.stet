@@ -28,6 +28,7 @@ pub live order_number = @linked_number else @default_number
 
 live usual_pace = storage.slot("pace", Pace.weekday)
 live saved_records = storage.slot("records", Records {})
+live week_records = storage.slot("week_records", Records {})
 
 pub var phase = Phase.ready
 
@@ -39,7 +40,11 @@ tested claim if @week is some(week) { week.is_today(@belt.shift) }
 pub live shift = @belt.shift
 pub live pace = @belt.pace
 pub live can_choose_pace = @phase == :ready and (@week?.day else :monday) == :monday
-pub live personal_best = if @week is none { @saved_records.value.best(@order_number, @pace) } else { none }
+pub live personal_best = if @week is some(week) {
+  @week_records.value.best(week.number, @pace)
+} else {
+  @saved_records.value.best(@order_number, @pace)
+}
 
 fn new_belt(chosen: Pace) -> Belt {
   if @week is some(week) { return Belt.resume(week.new_shift(), chosen) }
@@ -171,6 +176,14 @@ task save_record {
 
   (number, played_at, air) = (@order_number, @pace, total_air(@shift.sealed))
   @saved_records.change(it => it.add(number, played_at, air))
+}
+
+task save_week_record {
+  run while @week?.standing(@shift) == :kept
+
+  kept = @week else return
+  (number, played_at, air) = (kept.number, @pace, kept.total_shipped(@shift))
+  @week_records.change(it => it.add(number, played_at, air))
 }
 
 task pause_when_away {

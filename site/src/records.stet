@@ -1,4 +1,5 @@
-// The least air that this player has shipped, for each order at each pace.
+// The least air that this player has shipped, for each order at each pace. Weeks have Records of
+// their own, in which a week's number takes the place of an order's.
 import json { Json }
 
 import ./belt { Pace }

@@ -1,10 +1,13 @@
-// A result to paste to a friend, with a link to the same order at the same pace.
+// A result to paste to a friend, with a link to the same order or week, at the same pace.
 import browser
 import widgets/toasts
 
+import ./days { Day }
 import ./game
 import ./mood { Mood, mood_about }
 import ./parcel { total_air }
+import ./shift { Shift }
+import ./week { Week }
 
 table tile(mood: Mood) -> Str {
   :delighted => "🟩"
@@ -13,21 +16,42 @@ table tile(mood: Mood) -> Str {
   :aghast    => "🟥"
 }
 
+fn tiles_and_air(shift: Shift) -> Text {
+  shift.sealed.map(parcel => tile(mood_about(parcel))).join("") + " {total_air(shift.sealed)} air"
+}
+
+// How a week that's over has ended.
+pub fn outcome(week: Week, today: Shift) -> Text {
+  if week.standing(today) == :sacked { return "Sacked on {week.day.label}" }
+  "Kept the job with {week.air_left(today)} air left"
+}
+
 fn result_text() -> Text {
-  parcels = game.shift.sealed
+  week = game.week else return shared("order", game.order_number, [tiles_and_air(game.shift)])
+  var lines = List<Text>()
+  for i, shift in week.worked + [game.shift] {
+    lines.push("{Day.all[i].label[..3]} {tiles_and_air(shift)}")
+  }
+
+  shared("week", week.number, lines + [outcome(week, game.shift)])
+}
+
+// Puts a title above the lines, and the link below them.
+fn shared(kind: Str, number: Int, lines: [Text]) -> Text {
   address = "{window.location.origin}{window.location.pathname}"
   [
-    "Seal the Box, order {game.order_number}, {game.pace.label}",
-    parcels.map(parcel => tile(mood_about(parcel))).join("") + " {total_air(parcels)} air",
-    "{address}?order={game.order_number}&pace={game.pace.name}",
+    "Seal the Box, {kind} {number}, {game.pace.label}",
+    lines.join("\n"),
+    "{address}?{kind}={number}&pace={game.pace.name}",
   ].join("\n")
 }
 
 pub action copy_result() {
   skip if running
 
+  kind = if game.week is none { "order" } else { "week" }
   if await Clipboard.write(result_text()) {
-    toasts.show("Copied, with a link to this order.", kind: :success)
+    toasts.show("Copied, with a link to this {kind}.", kind: :success)
   } else {
     toasts.show("This browser wouldn't copy it.", kind: :error)
   }

@@ -2,6 +2,7 @@
 import extra/data_table
 
 import ../game
+import ../sharing
 import ../shift { Shift }
 import ../week { Entry, Week }
 import ./air_left { AirLeft }
@@ -18,6 +19,7 @@ pub view Evening(week: Week, today: Shift) {
       <LeaveButton class="primary" on.press={game.next_day()}>"Next day"</LeaveButton>
     } else {
       <LeaveButton on.press={game.reset()}>"Try the week again"</LeaveButton>
+      <button on.click={sharing.copy_result()}>"Copy result"</button>
     }
   </div>
 }
