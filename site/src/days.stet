@@ -27,6 +27,7 @@ pub table swap_on(day: Day) -> Swap? {
 // So the swap that a morning pictures is all that has changed on the shelf.
 pub proof fn one_carton_is_swapped_each_morning(yesterday: Day, today: Day, carton: Carton) {
   require Int(today) == Int(yesterday) + 1
+
   spec was_there = yesterday.shelf.cartons.has(carton)
   spec is_there = today.shelf.cartons.has(carton)
   claim swap_on(today) is some(swap)

@@ -40,6 +40,7 @@ tested claim if @week is some(week) { week.is_today(@belt.shift) }
 pub live shift = @belt.shift
 pub live pace = @belt.pace
 pub live can_choose_pace = @phase == :ready and (@week?.day else :monday) == :monday
+
 pub live personal_best = if @week is some(week) {
   @week_records.value.best(week.number, @pace)
 } else {
@@ -102,7 +103,14 @@ pub fn go_to_new_order() {
   router.push("?order={number}")
 }
 
-// The address names a week or an order. The tab's game goes on if it's of that, and is dropped if not.
+pub fn go_to_new_week() {
+  var number = 1 + Random.below(99_999)
+  while number == @linked_week { number = 1 + Random.below(99_999) }
+  router.push("?week={number}")
+}
+
+// The address names a week or an order. The tab's game goes on if it's of that, and is dropped if
+// not.
 task follow_address {
   restart on @linked_week, @order_number
 
@@ -136,7 +144,9 @@ fn resume_week() -> Bool {
   true
 }
 
-fn phase_on_return() -> Phase { if @shift.is_over() { :delivered } else { :paused } }
+fn phase_on_return() -> Phase {
+  if @shift.is_over() { :delivered } else { :paused }
+}
 
 // A reload after midnight takes nobody's game away either, unless it's over.
 fn unfinished_daily_order() -> OrderNumber? {

@@ -89,8 +89,8 @@ pub fn Week.next_day(self, today: Shift) -> Week? {
   Week {
     number: @number,
     day,
-    worked: @worked + [today],
-    grants: @grants + [grant_on(@number, day)],
+    worked: copy @worked + [today],
+    grants: copy @grants + [grant_on(@number, day)],
   }
 }
 
@@ -104,7 +104,8 @@ pub fn Week.resume_shift(self, box_sizes: [Int], on_bench: Int) -> Shift? {
   Shift.resume(orders.items_for(order_on(@number, @day)), @day.shelf, box_sizes, on_bench)
 }
 
-// Works these days again, by the same rules. It's none if they couldn't have led to another morning.
+// Works these days again, by the same rules. It's none if they couldn't have led to another
+// morning.
 pub fn Week.resume(number: WeekNumber, box_sizes: [List<Int>]) -> Week? {
   // Whatever has been played comes back just as it was.
   claim every played: Week {

@@ -24,7 +24,9 @@ pub view Delivery() {
   <div class="delivery" class.in-week={game.week is not none}>
     <Doorstep key={@packing.name} parcels={@shown}/>
     <DeliveryNote parcels={game.shift.sealed} least_air={total_air(@best)}/>
-    if game.week is some(week) { <div class="note evening"><Evening week={week} today={game.shift}/></div> }
+    if game.week is some(week) {
+      <div class="note evening"><Evening week={week} today={game.shift}/></div>
+    }
   </div>
   <tabs.Tabs
     id="packings"
@@ -32,7 +34,7 @@ pub view Delivery() {
     items={Packing.all}
     selected={@packing}
     on.select={@packing = value}
-    >
+  >
     view label(tab) { {tab.label} }
   </tabs.Tabs>
   <tabs.Panel id="packings"><Unboxing parcels={@shown}/></tabs.Panel>
@@ -63,6 +65,7 @@ view DeliveryNote(parcels: [Parcel], least_air: Int) {
       <div class="row">
         <LeaveButton class="primary" on.press={game.go_to_new_order()}>"New order"</LeaveButton>
         <LeaveButton on.press={game.reset()}>"Try it again"</LeaveButton>
+        <LeaveButton on.press={game.go_to_new_week()}>"Work a week"</LeaveButton>
         <button on.click={sharing.copy_result()}>"Copy result"</button>
       </div>
     }

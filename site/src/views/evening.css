@@ -9,3 +9,5 @@ h3, dd { margin: 0; font: 700 1.2rem var(--font-heading); }
   background: none;
   font-size: 0.95rem;
 }
+
+.row > :global(button) { flex: auto; height: 2.75rem; }

@@ -18,6 +18,7 @@ pub view Evening(week: Week, today: Shift) {
     if week.standing(today) == :going_on {
       <LeaveButton class="primary" on.press={game.next_day()}>"Next day"</LeaveButton>
     } else {
+      <LeaveButton class="primary" on.press={game.go_to_new_week()}>"New week"</LeaveButton>
       <LeaveButton on.press={game.reset()}>"Try the week again"</LeaveButton>
       <button on.click={sharing.copy_result()}>"Copy result"</button>
     }

@@ -1,7 +1,10 @@
 // A press that was meant for the red button never throws the pile away.
 import test_tabs { BrowserTab, becomes_true, css, wait }
 
-import ../playing { flawless, hurry_in, seal_boxes, start_order_one }
+import ../playing {
+  air_left, flawless, hurry_in, just_enough, one_too_many, open_after_days, open_order_one,
+  open_week_one, order_line, saved_week, seal_boxes, start_order_one,
+}
 
 with test_tabs
 
@@ -70,7 +73,7 @@ fn deliver_flawlessly() -> BrowserTab {
 
 test "no press that begins in the delivery's first second dismisses it, and the next one does" {
   set_time_limit(120s)
-  (button, means) = (each("New order", "Try it again"), each(Means.all))
+  (button, means) = (each("New order", "Try it again", "Work a week"), each(Means.all))
   tab = deliver_flawlessly()
   press_for(tab, button, means, 0s)
   expect shows_pile(tab)
@@ -95,4 +98,83 @@ test "nor does a finger that was down before the delivery appeared" {
   wait(1s)
   tab.fire_event("Try it again", "click")
   expect tab.is_visible("Start the belt")
+}
+
+test "the same goes for each button that leaves a week's delivery" {
+  set_time_limit(120s)
+  (button, means) = (each("Next day", "New week", "Try the week again"), each(Means.all))
+  box_sizes = if button == "Next day" { just_enough } else { one_too_many }
+  tab = open_after_days(0, box_sizes: box_sizes[..8])
+  tab.click("Back to work")
+  seal_boxes(tab, box_sizes[8..])
+  expect becomes_true(2s, () => tab.is_visible("Time card"))
+  press_for(tab, button, means, 0s)
+  expect tab.is_visible("Time card")
+  wait(850ms)
+  press_for(tab, button, means, 300ms)
+  expect tab.is_visible("Time card")
+  press_for(tab, button, means, 0s)
+  expect tab.is_visible("Start the belt")
+  expect (tab.address() == "/?week=1") == (button != "New week")
+  expect order_line(tab).contains("Tuesday") == (button == "Next day")
+}
+
+test "an early press on Next day does nothing, and a double click goes on by one day" {
+  set_time_limit(120s)
+  tab = open_week_one()
+  tab.click("Black Friday")
+  tab.click("Start the belt")
+  seal_boxes(tab, flawless)
+  expect becomes_true(2s, () => shows_pile(tab))
+  press_for(tab, "Next day", :mouse, 2s)
+  tab.reload()
+  expect shows_pile(tab) and air_left(tab) == "70"
+  wait(2s)
+  tab.double_click("Next day")
+  tab.reload()
+  expect order_line(tab) == "Week 1, Tuesday · Today's order" and air_left(tab) == "129"
+  expect tab.is_visible("Start the belt") and tab.is_visible("The pace is Black Friday all week.")
+}
+
+test "the second half of a double click or tap doesn't start the belt, even if it lands there" {
+  set_time_limit(120s)
+  tab = open_after_days(1)
+  tab.resize(390, 750)
+  red = tab.bounding_box("Start the belt")
+  tab.store(:session, "game", saved_week([], flawless))
+  tab.reload()
+  wait(2s)
+  tab.scroll_by(css("html"), 0.0, tab.bounding_box("Next day").y - red.y)
+  next = tab.bounding_box("Next day")
+  expect (next.y - red.y).abs() < 2.0
+  if each(false, true) {
+    tab.double_click("Next day")
+  } else {
+    tab.finger_down("Next day", 40.0, 20.0)
+    tab.finger_up()
+    wait(100ms)
+    tab.finger_down("Start the belt", next.x - red.x + 40.0, 20.0)
+    tab.finger_up()
+  }
+
+  wait(1s)
+  expect air_left(tab) == "129" and tab.bounding_box("Start the belt").overlaps(next)
+  tab.click("Start the belt")
+  expect tab.is_visible("Seal the box")
+}
+
+test "an order's start screen opens a random week, at the pace that's chosen" {
+  tab = open_order_one()
+  tab.visit("/?order=1&pace=training")
+  var weeks = Set<Text>()
+  for _ in 0..3 {
+    tab.click("Work a week")
+    number = tab.address().strip_prefix("/?week=") else panic("it's a week's address")
+    expect order_line(tab) == "Week {number}, Monday · Today's order"
+    expect tab.attribute("Training", "aria-pressed") == "true"
+    weeks.add(number)
+    tab.back()
+  }
+
+  expect weeks.size == 3
 }

@@ -8,6 +8,9 @@ import ./parcel_art { CartonFrame, OpenCarton }
 import ./primer { Primer }
 
 pub view Morning(week: Week) {
+  // On a phone, the button that led here may be far down the page.
+  task show_from_top { Window.scroll("html", 0, 0) }
+
   if swap_on(week.day) is some(swap) {
     <NewCarton week={week} swap={swap}/>
   } else {

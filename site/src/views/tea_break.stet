@@ -11,7 +11,9 @@ pub view TeaBreak() {
     <p>"The belt has stopped, and will go on from where it was."</p>
     <shortcuts.Sheet commands={keys.during_play} class="wide-only"/>
     <footer class="row">
-      <button on.click={game.reset()}>if game.week is none { "Start over" } else { "Start the week over" }</button>
+      <button on.click={game.reset()}>
+        if game.week is none { "Start over" } else { "Start the week over" }
+      </button>
       <button class="primary" autofocus on.click={game.start()}>"Back to work"</button>
     </footer>
   </dialog.AlertDialog>

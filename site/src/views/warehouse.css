@@ -35,6 +35,10 @@
 }
 .big:active { translate: 0 4px; box-shadow: 0 1px 0 #7e1f18; }
 
+.offer { display: flex; align-items: center; justify-content: center; gap: 0.75rem; }
+.offer button { flex: none; }
+.offer p { margin: 0; font-size: 0.95rem; }
+
 @media (max-width: 1040px), (max-height: 560px) {
   .setting { grid-area: auto / 1 / auto / -1; justify-self: center; text-align: center; }
 }

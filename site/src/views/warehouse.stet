@@ -20,11 +20,25 @@ pub view Warehouse() {
   </div>
   <Controls/>
   if game.phase == :ready {
-    if game.week is some(week) { <Morning week={week}/> } else { <Primer/> }
+    if game.week is some(week) {
+      <Morning week={week}/>
+    } else {
+      <JobOffer/>
+      <Primer/>
+    }
   } else {
     <div class="wide-only"><Unboxing parcels={game.shift.sealed} is_small={true}/></div>
   }
   if game.phase == :paused { <TeaBreak/> }
+}
+
+view JobOffer() {
+  <div class="offer">
+    <button on.click={game.go_to_new_week()}>
+      <Icon name={icons.calendar_days}/>"Work a week"
+    </button>
+    <p class="muted">"Five orders, changing cartons and a job to lose."</p>
+  </div>
 }
 
 view Controls() {
@@ -33,7 +47,9 @@ view Controls() {
       if game.can_choose_pace {
         <PacePicker class="before setting"/>
       } else {
-        <p class="before setting muted">"The pace is " <strong>{game.pace.label}</strong> " all week."</p>
+        <p class="before setting muted">
+          "The pace is " <strong>{game.pace.label}</strong> " all week."
+        </p>
       }
       <button class="primary big" on.click={game.start()}>
         "Start the belt" <Key name="Space"/>
