@@ -26,10 +26,12 @@ dd { margin: 0; font-weight: 700; }
 /* In a week the note shares its column with the time card. */
 .in-week .note { gap: 0.5rem; padding-block: 0.75rem; }
 .in-week h2 strong { display: inline; font-size: 2.2rem; }
-.in-week > :global(.doorstep) { grid-row: span 2; height: 100%; }
+.in-week .scene { grid-row: span 2; display: flex; flex-direction: column; gap: 1rem; }
+.in-week .scene > :global(.doorstep) { flex: 1; }
 
-@media (max-width: 900px) {
-  .in-week > :global(.doorstep) { grid-row: auto; }
+/* The page is narrow in a short window too. */
+@media (max-width: 900px), (max-height: 520px) {
+  .in-week .scene { grid-row: auto; }
   .evening { grid-column: 1 / -1; }
 }
 

@@ -7,6 +7,7 @@ import ../parcel { Parcel, total_air }
 import ../review { review_for }
 import ../sharing
 import ./doorstep { Doorstep }
+import ./ending { Ending }
 import ./evening { Evening }
 import ./leave_button { LeaveButton }
 import ./unboxing { Unboxing }
@@ -20,10 +21,18 @@ pub view Delivery() {
   var packing = Packing.yours
   live best = best_parcels(game.shift.order, game.shift.shelf)
   live shown = if @packing == :yours { game.shift.sealed } else { @best }
+  live has_ending = game.week?.standing(game.shift) is some(:sacked | :kept)
 
   <div class="delivery" class.in-week={game.week is not none}>
-    <Doorstep key={@packing.name} parcels={@shown}/>
-    <DeliveryNote parcels={game.shift.sealed} least_air={total_air(@best)}/>
+    <div class="scene">
+      if game.week is some(week) and @has_ending { <Ending week={week} today={game.shift}/> }
+      <Doorstep key={@packing.name} parcels={@shown}/>
+    </div>
+    <DeliveryNote
+      parcels={game.shift.sealed}
+      least_air={total_air(@best)}
+      takes_focus={not @has_ending}
+    />
     if game.week is some(week) {
       <div class="note evening"><Evening week={week} today={game.shift}/></div>
     }
@@ -40,13 +49,13 @@ pub view Delivery() {
   <tabs.Panel id="packings"><Unboxing parcels={@shown}/></tabs.Panel>
 }
 
-view DeliveryNote(parcels: [Parcel], least_air: Int) {
+view DeliveryNote(parcels: [Parcel], least_air: Int, takes_focus: Bool) {
   live air = total_air(parcels)
   live verdict = review_for(@air - least_air)
 
   <section class="note">
     // The heading takes the focus, so that a late press of Space can't start another game.
-    <h2 tabindex="-1" autofocus on.keydown.space.prevent={}>
+    <h2 tabindex="-1" autofocus={takes_focus} on.keydown.space.prevent={}>
       "You shipped "
       <strong>{@air}</strong> if @air == 1 { " square of air" } else { " squares of air" }
     </h2>

@@ -1,7 +1,7 @@
 // What a player needs to see at once fits in the window, whatever its shape.
 import test_tabs { BrowserTab, css }
 
-import ../playing { careless, let_in, play }
+import ../playing { careless, flawless_week, hurry_in, let_in, open_after_days, play }
 import ./measuring { start_without_motion }
 
 with test_tabs
@@ -43,4 +43,34 @@ test "the pile and its total of air show together" {
   tab = start_without_motion()
   play(tab, careless)
   expect windows_too_small_for(tab, ".delivered .walls, .note h2") == []
+}
+
+test "so do Friday's wider cartons, with the rest of the warehouse" {
+  set_time_limit(120s)
+  tab = open_after_days(4)
+  tab.set_reduced_motion(true)
+  tab.click("Start the belt")
+  hurry_in(tab, 8)
+  expect windows_too_small_for(tab, ".rack li, .remark, .packing .walls, .conveyor, .big") == []
+}
+
+test "nothing in a week's mornings and evenings is cut off at the side" {
+  set_time_limit(120s)
+  (days, box_sizes, frames) = each(
+    (0, List<Int>(), ".tally, .rack, .briefing"),
+    (2, List<Int>(), ".tally, .rack, .briefing"),
+    (4, List<Int>(), ".tally, .rack, .briefing"),
+    (4, flawless_week[4], ".ending, .evening, .time-card"),
+    (2, List.filled(36, 1), ".ending, .evening, .time-card"),
+  )
+  tab = open_after_days(days, box_sizes: box_sizes)
+  var cut_off = List<(Int, Int, Text)>()
+  for (width, height) in windows().filter(((_, height)) => height is 280 | 560 | 640 | 920) {
+    tab.resize(width, height)
+    for frame in "html, {frames}".split_text(", ") {
+      if tab.overflows_horizontally(css(frame)) { cut_off.push((width, height, frame)) }
+    }
+  }
+
+  expect cut_off == []
 }

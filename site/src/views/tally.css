@@ -8,3 +8,8 @@ dd { margin: 0; font: 700 1.5rem/1.1 var(--font-heading); }
   .tally { order: 1; width: 100%; }
   dd { font-size: 1.2rem; }
 }
+
+/* A narrow phone has room for four figures. */
+@media (max-width: 380px) {
+  .spare { display: none; }
+}
