@@ -22,6 +22,24 @@ pub fn best_parcels(order: [Item], shelf: Shelf) -> List<Parcel> {
   plans[order.size]
 }
 
+// Some way of sealing the order has this much air, and none has less.
+pub spec fn is_least_air(air: Int, order: [Item], shelf: Shelf) -> Bool {
+  opaque
+
+  any plan: List<Parcel> { is_best(plan, order, shelf) and air_in(plan) == air }
+}
+
+pub fn least_air(order: [Item], shelf: Shelf) -> Int {
+  claim is_least_air(result, order, shelf)
+
+  total_air(best_parcels(order, shelf))
+}
+
+pub proof fn there_is_one_least_air(one: Int, other: Int, order: [Item], shelf: Shelf) {
+  require is_least_air(one, order, shelf), is_least_air(other, order, shelf)
+  claim one == other
+}
+
 // So the review is never of a negative amount of air, however the player pressed.
 pub proof fn no_player_does_better(played: Shift) {
   claim if played.is_over() {
@@ -48,6 +66,16 @@ fn next_plan(order: [Item], shelf: Shelf, plans: [List<Parcel>]) -> List<Parcel>
           and plans.size - end.items.size < first {
         any plan in choices { is_as_good(plan, other) }
       }
+    }
+
+    prove every other: List<Parcel> {
+      if ships(other, order[..plans.size], shelf)
+          and other.last() is some(end)
+          and plans.size - end.items.size == first {
+        can_travel(order[first..plans.size], shelf)
+      }
+    } by {
+      last_parcel_can_travel(other, order[..plans.size], shelf, first)
     }
 
     if pack(order[first..plans.size], shelf) is some(last) {
@@ -86,6 +114,17 @@ spec fn is_best(plan: [Parcel], items: [Item], shelf: Shelf) -> Bool {
   }
 }
 
+proof fn last_parcel_can_travel(plan: List<Parcel>, items: [Item], shelf: Shelf, first: Int) {
+  require ships(plan, items, shelf), plan.size > 0
+  require first == items.size - plan[plan.size - 1].items.size
+  claim first >= 0 and can_travel(items[first..], shelf)
+
+  end = plan[plan.size - 1]
+  prove plan == plan[..plan.size - 1] + [end]
+  prove end.items == items[first..]
+  prove can_hold(end.carton, end.items)
+}
+
 proof fn same_items_same_air(one: Parcel, other: Parcel) {
   require one.items == other.items, one.shelf == other.shelf
   claim one.air() == other.air()
@@ -116,5 +155,9 @@ proof fn best_then_last(
   prove other == start + [end]
   prove items_of(start) == items[..first]  // So `best` is as good as `start`.
   prove end.items == last.items            // So the two last boxes have the same air.
+  prove ships(start, items[..first], last.shelf)
+  prove is_as_good(best, start)
   same_items_same_air(last, end)
+  prove air_in(other) == air_in(start) + end.air()
+  prove air_in(best + [last]) == air_in(best) + last.air()
 }

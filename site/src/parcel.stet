@@ -76,9 +76,12 @@ pub proof fn nothing_is_crushed_or_sticks_out(parcel: Parcel, x: Int, y: Int) {
   }
 }
 
+pub spec fn empty_squares_in(parcels: [Parcel]) -> Int {
+  parcels.sum(parcel => count_empty(parcel.pieces, parcel.carton.width, parcel.carton.height))
+}
+
 pub fn total_air(parcels: [Parcel]) -> Int {
-  claim result
-    == parcels.sum(parcel => count_empty(parcel.pieces, parcel.carton.width, parcel.carton.height))
+  claim result == empty_squares_in(parcels)
   claim never panics
 
   parcels.sum(parcel => parcel.air())

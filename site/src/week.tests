@@ -1,3 +1,4 @@
+import ./hindsight { best_parcels }
 import ./playing { careless, flawless, flawless_week, just_enough, one_too_many }
 
 fn played(week: Week, box_sizes: [Int]) -> Shift {

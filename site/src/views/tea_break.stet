@@ -9,7 +9,7 @@ pub view TeaBreak() {
   <dialog.AlertDialog aria-label="Paused" on.close={game.start()} on.keydown={keys.press(event)}>
     <h2>"Tea break"</h2>
     <p>"The belt has stopped, and will go on from where it was."</p>
-    <shortcuts.Sheet commands={keys.during_play} class="wide-only"/>
+    <KeySheet/>
     <footer class="row">
       <button on.click={game.reset()}>
         if game.week is none { "Start over" } else { "Start the week over" }
@@ -17,4 +17,9 @@ pub view TeaBreak() {
       <button class="primary" autofocus on.click={game.start()}>"Back to work"</button>
     </footer>
   </dialog.AlertDialog>
+}
+
+// With this inside TeaBreak, the prover gets stuck on the page's claim about a stall.
+view KeySheet() {
+  <shortcuts.Sheet commands={keys.during_play} class="wide-only"/>
 }
