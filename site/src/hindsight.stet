@@ -120,9 +120,7 @@ proof fn last_parcel_can_travel(plan: List<Parcel>, items: [Item], shelf: Shelf,
   claim first >= 0 and can_travel(items[first..], shelf)
 
   end = plan[plan.size - 1]
-  prove plan == plan[..plan.size - 1] + [end]
   prove end.items == items[first..]
-  prove can_hold(end.carton, end.items)
 }
 
 proof fn same_items_same_air(one: Parcel, other: Parcel) {
@@ -152,12 +150,7 @@ proof fn best_then_last(
 
   start = other[..other.size - 1]
   end = other[other.size - 1]
-  prove other == start + [end]
   prove items_of(start) == items[..first]  // So `best` is as good as `start`.
   prove end.items == last.items            // So the two last boxes have the same air.
-  prove ships(start, items[..first], last.shelf)
-  prove is_as_good(best, start)
   same_items_same_air(last, end)
-  prove air_in(other) == air_in(start) + end.air()
-  prove air_in(best + [last]) == air_in(best) + last.air()
 }

@@ -110,7 +110,6 @@ pub fn Week.next_day(self, today: Shift) -> Week? {
   day = Day.all[Int(@day) + 1]
   worked = copy @worked + [today]
   grants = copy @grants + [grant_on(@number, day)]
-  prove every days in 0..=@worked.size { worked[..days] == @worked[..days] }
   prove every days in 0..=@grants.size { grants[..days] == @grants[..days] }
   prove air_in(worked[..worked.size]) <= grants[..worked.size].sum()
   Week { number: @number, day, worked, grants }
@@ -179,17 +178,12 @@ proof fn a_day_can_be_worked_again(earlier: Week, later: Week) {
   spec today = later.worked[earlier.worked.size]
   claim earlier.may_go_on(today)
 
-  prove earlier.is_today(today) and today.is_over()
   same_mornings_same_grants(earlier, later)
-  prove later.worked[..earlier.worked.size + 1] == earlier.worked + [today]
-  prove air_in(earlier.worked + [today]) <= earlier.grants.sum()
 }
 
 proof fn same_days_same_week(one: Week, other: Week) {
   require one.number == other.number, one.worked == other.worked
   claim one == other
-
-  prove one.day == other.day
 
   same_mornings_same_grants(one, other)
 }
@@ -223,8 +217,6 @@ pub proof fn the_job_can_always_be_kept(week: Week, today: Shift) {
     today.order,
     today.shelf,
   )
-  prove air_in(week.worked[..week.worked.size]) <= week.grants[..week.worked.size].sum()
-  prove week.grants == week.grants[..week.worked.size] + [grant]
 }
 
 pub data Entry { day: Day, granted: Int, shipped: Int, left: Int }
