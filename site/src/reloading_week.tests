@@ -1,6 +1,7 @@
 // A week outlasts a reload of its own tab.
 import test_tabs { BrowserTab, css, open_tab, wait }
 
+import ./belt { Pace }
 import ./playing {
   air_left, careless, chosen_pace, flawless, flawless_week, hurry_in, just_enough, on_bench,
   one_too_many, open_after_days, open_week_one, order_line, saved_week, seal_boxes, start_order_one,
@@ -142,4 +143,38 @@ test "if the browser won't save the next morning, the week goes on, and a reload
   expect air_left(tab) == "163"
   tab.reload()
   expect is_fresh_monday(tab)
+}
+
+test "three tabs that finish a week together each keep their own time card and record" {
+  set_time_limit(120s)
+  var tabs = List<BrowserTab>()
+  for pace in Pace.all {
+    tab = open_week_one()
+    tab.store(
+      :session,
+      "game",
+      saved_week(flawless_week[..4], [8, 8, 8, 8]).replace("weekday", pace.name),
+    )
+    tab.reload()
+    tabs.push(tab)
+  }
+
+  for tab in tabs { tab.click("Back to work") }
+  wait(20s)
+  for tab in tabs {
+    tab.reload()
+    expect time_card(tab)[4] == "Friday 36 196 10"
+    expect order_line(tab) == "Week 1, Friday · Your best: 250 air · Today's order"
+  }
+
+  for pace in Pace.all {
+    expect order_line(open_tab("/?week=1&pace={pace.name}")).contains("Your best: 250 air")
+  }
+}
+
+test "random clicks, keys and reloads never break a week" {
+  set_time_limit(120s)
+  tab = open_after_days(1, box_sizes: each(List<Int>(), flawless_week[1]))
+  wait(2s)
+  tab.run_random_steps(30)
 }

@@ -15,6 +15,11 @@ test "a valid week outranks an order, and its link carries the pace" {
   expect chosen_pace(open_tab("/?week=1&pace=fast")) == "Weekday"
 }
 
+test "Monday is the week's first order" {
+  tab = open_tab("/?week=3")
+  expect coming_up(tab) == coming_up(open_tab("/?order=11"))
+}
+
 test "an invalid week is ignored" {
   for week in ["0", "100000", "-1", "", "1.5", "duck"] {
     tab = open_tab("/?week={week}&order=7")
