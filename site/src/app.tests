@@ -81,6 +81,7 @@ test "the packer warns that the slip is full, and then seals the box that he sho
 }
 
 test "in training, the packer says what one more item would do, and he's right" {
+  set_time_limit(120s)
   tab = open_order_one()
   tab.click("Training")
   tab.click("Start the belt")

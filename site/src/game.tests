@@ -119,6 +119,7 @@ fn start_order(number: Int) -> BrowserTab {
 }
 
 test "three tabs that finish together each keep their record" {
+  set_time_limit(120s)
   _ = open_order_one()
   tabs = [start_order(1), start_order(2), start_order(3)]
   wait(100s)

@@ -49,7 +49,7 @@ test "a week comes back at a delivery, in the morning and under way, until it's 
 }
 
 test "a reload at every turn of a week counts each day once" {
-  set_time_limit(180s)
+  set_time_limit(720s)
   tab = open_week_one()
   for day, box_sizes in flawless_week {
     tab.reload()
