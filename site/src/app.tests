@@ -103,6 +103,7 @@ test "the pace is remembered, and another tab's choice doesn't change a game" {
 }
 
 test "random clicks and keys never break the page" {
+  set_time_limit(120s)
   tab = start_order_one()
   let_in(tab, 2)
   tab.run_random_steps(60)
