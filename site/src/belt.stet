@@ -19,6 +19,8 @@ const hurry_factor = 12
 pub type Belt {
   pub readonly shift: Shift,
   pub readonly pace: Pace,
+  // A belt lasts for one play of an order or a day, and "Take it out" works once in that.
+  pub readonly has_taken_out: Bool = false,
   waited_ms: Int = 0,
   is_hurried: Bool = false,
 }
@@ -124,4 +126,13 @@ pub fn Belt.seal(edit self) {
   }
 
   @shift.seal()
+}
+
+pub fn Belt.can_take_out(self) -> Bool { not @has_taken_out and @shift.open?.carton == :behemoth }
+
+// The player's second chance. Like a seal, it neither holds up the belt nor moves it on.
+pub fn Belt.take_out(edit self) {
+  if not @can_take_out() { return }
+  @shift.take_out()
+  @has_taken_out = true
 }

@@ -2,6 +2,7 @@
 import ./cartons { Shelf }
 import ./goods { Item }
 import ./parcel { Parcel, any_good_can_travel_alone, can_travel, pack }
+import ./take_out { divide }
 
 pub type Shift {
   pub readonly order: List<Item>,
@@ -155,4 +156,13 @@ pub fn Shift.seal(edit self) {
   }
 
   if @open.take() is some(parcel) { @sealed.push(parcel) }
+}
+
+// Seals what was on the bench before the item that called for the Behemoth. That starts the next box.
+pub fn Shift.take_out(edit self) {
+  require @open?.carton == :behemoth
+
+  (before, rest) = divide(@open else panic("a Behemoth is open"))
+  @sealed.push(before)
+  @open = rest
 }
