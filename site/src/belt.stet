@@ -41,6 +41,12 @@ pub fn Belt.resume(shift: Shift, pace: Pace) -> Belt {
   Belt { shift, pace }
 }
 
+// The same, for a game that was saved. It's none if nothing could have been taken out of that shift.
+pub fn Belt.restore(shift: Shift, pace: Pace, has_taken_out: Bool) -> Belt? {
+  if has_taken_out and not shift.may_have_taken_out() { return none }
+  Belt { shift, pace, has_taken_out }
+}
+
 fn Belt.gap_ms(self) -> Int {
   claim 0 < @pace.last_gap_ms <= result <= @pace.first_gap_ms
 

@@ -1,6 +1,7 @@
 // What a tab keeps of its game, to get it back after a reload. The items follow from the order's
-// number, and the layouts from the items, so it only has to say where the seals came.
-// A tab has one game, so an order and a week are kept under the same key.
+// number, and the layouts from the items, so it only has to say where the seals came, and
+// whether "Take it out" is spent. A tab has one game, so an order and a week are kept under the
+// same key.
 import json { Json }
 
 import ./belt { Belt, Pace }
@@ -17,6 +18,7 @@ pub data SavedGame {
   pace: Pace,
   box_sizes: List<Int>,
   on_bench: Int,
+  has_taken_out: Bool = false,
 }
 
 pub SavedGame is Json { is_saved = true }
@@ -28,6 +30,7 @@ pub fn SavedGame.new(order: OrderNumber, is_daily: Bool, belt: Belt) -> SavedGam
     pace: belt.pace,
     box_sizes: belt.shift.box_sizes(),
     on_bench: belt.shift.items_on_bench(),
+    has_taken_out: belt.has_taken_out,
   }
 }
 
@@ -35,7 +38,8 @@ pub fn SavedGame.new(order: OrderNumber, is_daily: Bool, belt: Belt) -> SavedGam
 pub fn SavedGame.belt(self) -> Belt? {
   claim never panics except ["deep recursion"]
 
-  Belt.resume(try Shift.resume(orders.items_for(@order), :usual, @box_sizes, @on_bench), @pace)
+  shift = try Shift.resume(orders.items_for(@order), :usual, @box_sizes, @on_bench)
+  Belt.restore(shift, @pace, @has_taken_out)
 }
 
 // No item is lost, repeated or moved, no seal is taken back, and every layout is as it was.
@@ -59,6 +63,8 @@ pub data SavedWeek {
   is_morning: Bool,
   box_sizes: List<Int>,
   on_bench: Int,
+  // This is today's. An earlier day's makes no difference.
+  has_taken_out: Bool = false,
 }
 
 pub SavedWeek is Json { is_saved = true }
@@ -71,6 +77,7 @@ pub fn SavedWeek.new(week: Week, is_morning: Bool, belt: Belt) -> SavedWeek {
     is_morning,
     box_sizes: belt.shift.box_sizes(),
     on_bench: belt.shift.items_on_bench(),
+    has_taken_out: belt.has_taken_out,
   }
 }
 
@@ -80,7 +87,7 @@ pub fn SavedWeek.resume(self) -> (Week, Belt)? {
 
   if @is_morning and (not @box_sizes.is_empty() or @on_bench != 0) { return none }
   week = try Week.resume(@week, @earlier_days)
-  belt = Belt.resume(try week.resume_shift(@box_sizes, @on_bench), @pace)
+  belt = try Belt.restore(try week.resume_shift(@box_sizes, @on_bench), @pace, @has_taken_out)
   (week, belt)
 }
 

@@ -2,7 +2,7 @@
 import ./cartons { Shelf }
 import ./goods { Item }
 import ./parcel { Parcel, any_good_can_travel_alone, can_travel, pack }
-import ./take_out { divide }
+import ./take_out { calls_for_behemoth, divide }
 
 pub type Shift {
   pub readonly order: List<Item>,
@@ -165,4 +165,14 @@ pub fn Shift.take_out(edit self) {
   (before, rest) = divide(@open else panic("a Behemoth is open"))
   @sealed.push(before)
   @open = rest
+}
+
+// Some parcel was sealed without the item that would have made it a Behemoth, and that has arrived.
+pub fn Shift.may_have_taken_out(self) -> Bool {
+  for i, parcel in @sealed {
+    next = @sealed.get(i + 1) else @open else return false
+    if calls_for_behemoth(next.items[0], parcel) { return true }
+  }
+
+  false
 }

@@ -5,6 +5,11 @@ import ./parcel { Parcel, pack }
 
 fn needs_behemoth(items: [Item], shelf: Shelf) -> Bool { pack(items, shelf)?.carton == :behemoth }
 
+// This item would turn the parcel from a smaller carton into a Behemoth.
+pub fn calls_for_behemoth(item: Item, parcel: Parcel) -> Bool {
+  parcel.carton != :behemoth and needs_behemoth(parcel.items + [item], parcel.shelf)
+}
+
 // Returns the parcel that he had before that item came, and one that starts with it. Any items that
 // came after it stay behind it, or they'd be shipped out of their order of arrival.
 pub fn divide(behemoth: Parcel) -> (Parcel, Parcel) {

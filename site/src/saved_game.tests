@@ -1,0 +1,50 @@
+import ./playing { flawless }
+
+// Order 1 and Monday of week 1, as they were saved before anything could be taken out.
+const old_game = `{"order":1,"is_daily":false,"pace":"weekday","box_sizes":[],"on_bench":6}`
+
+const old_week =
+  `{"week":1,"pace":"weekday","earlier_days":[],"is_morning":false,"box_sizes":[],"on_bench":6}`
+
+fn read_game(text: Str) -> Belt? { json.try_decode<SavedGame>(text)?.belt() }
+
+fn read_week(text: Str) -> Belt? {
+  (_, belt) = try json.try_decode<SavedWeek>(text)?.resume()
+  belt
+}
+
+test "an old game or week opens with \"Take it out\" unspent, and once it's spent, stays so" {
+  var belt = each(read_game(old_game), read_week(old_week)) else panic("it opens")
+  expect belt.can_take_out()
+  belt.take_out()
+  expect read_game(json.encode(SavedGame(1, false, belt))) == belt
+  expect read_week(json.encode(SavedWeek(Week(1), false, belt))) == belt
+}
+
+test "it can't have been spent in a game where no box stops just short of a Behemoth" {
+  cases: List<(List<Int>, Int, Bool)> = [
+    ([], 0, false),
+    ([], 6, false),
+    ([4], 2, false),
+    ([5], 0, false),
+    ([6], 1, false),
+    ([8], 1, false),
+    ([5], 1, true),
+    ([5, 3], 0, true),
+    (flawless, 0, true),
+  ]
+  (box_sizes, on_bench, is_possible) = each(cases)
+  pace = Pace.weekday
+  game = SavedGame { order: 1, is_daily: false, pace, box_sizes, on_bench, has_taken_out: true }
+  week = SavedWeek {
+    week: 1,
+    pace,
+    earlier_days: [],
+    is_morning: false,
+    box_sizes,
+    on_bench,
+    has_taken_out: true,
+  }
+
+  expect (game.belt() is not none) == is_possible and (week.resume() is not none) == is_possible
+}
