@@ -41,7 +41,8 @@ pub fn Belt.resume(shift: Shift, pace: Pace) -> Belt {
   Belt { shift, pace }
 }
 
-// The same, for a game that was saved. It's none if nothing could have been taken out of that shift.
+// The same, for a game that was saved. It's none if nothing could have been taken out of that
+// shift.
 pub fn Belt.restore(shift: Shift, pace: Pace, has_taken_out: Bool) -> Belt? {
   if has_taken_out and not shift.may_have_taken_out() { return none }
   Belt { shift, pace, has_taken_out }

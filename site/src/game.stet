@@ -40,6 +40,7 @@ tested claim if @week is some(week) { week.is_today(@belt.shift) }
 pub live shift = @belt.shift
 pub live pace = @belt.pace
 pub live can_choose_pace = @phase == :ready and (@week?.day else :monday) == :monday
+pub live can_take_out = @phase == :playing and @belt.can_take_out()
 
 pub live personal_best = if @week is some(week) {
   @week_records.value.best(week.number, @pace)
@@ -63,6 +64,12 @@ pub fn seal() {
 
   if @phase != :playing { return }
   @belt.seal()
+  save()
+}
+
+pub fn take_out() {
+  if not @can_take_out { return }
+  @belt.take_out()
   save()
 }
 

@@ -3,7 +3,7 @@ import widgets/shortcuts { Command }
 
 import ./game
 
-pub type Move = start | seal | hurry | pause
+pub type Move = start | seal | take_out | hurry | pause
 
 const before_play: List<Command<Move>> = [
   Command { id: :start, label: "Start the belt", keys: "space" },
@@ -11,6 +11,7 @@ const before_play: List<Command<Move>> = [
 
 pub const during_play: List<Command<Move>> = [
   Command { id: :seal, label: "Seal the box", keys: "space" },
+  Command { id: :take_out, label: "Take it out", keys: "backspace" },
   Command { id: :hurry, label: "Hurry the next item", keys: "left" },
   Command { id: :pause, label: "Pause", keys: "p" },
 ]
@@ -36,6 +37,7 @@ pub fn press(event: KeyEvent) {
   match move {
     :start => game.start()
     :seal => game.seal()
+    :take_out => game.take_out()
     :hurry => game.hurry()
     :pause => game.pause()
   }

@@ -158,7 +158,8 @@ pub fn Shift.seal(edit self) {
   if @open.take() is some(parcel) { @sealed.push(parcel) }
 }
 
-// Seals what was on the bench before the item that called for the Behemoth. That starts the next box.
+// Seals what was on the bench before the item that called for the Behemoth. That starts the next
+// box.
 pub fn Shift.take_out(edit self) {
   require @open?.carton == :behemoth
 

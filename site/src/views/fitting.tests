@@ -14,6 +14,8 @@ fn windows() -> List<(Int, Int)> {
     .filter(((width, height)) => max(width, height) >= 480)
 }
 
+const all_in_play = ".rack li, .remark, .packing .walls, .conveyor, .big, .take-out"
+
 fn windows_too_small_for(tab: BrowserTab, selector: Str) -> List<(Int, Int)> {
   var too_small = List<(Int, Int)>()
   for (width, height) in windows() {
@@ -35,7 +37,7 @@ test "the cartons, the packer's words, the open box, the belt and the button sho
   set_time_limit(120s)
   tab = start_without_motion()
   let_in(tab, 8)
-  expect windows_too_small_for(tab, ".rack li, .remark, .packing .walls, .conveyor, .big") == []
+  expect windows_too_small_for(tab, all_in_play) == []
 }
 
 test "the pile and its total of air show together" {
@@ -51,7 +53,7 @@ test "so do Friday's wider cartons, with the rest of the warehouse" {
   tab.set_reduced_motion(true)
   tab.click("Start the belt")
   hurry_in(tab, 8)
-  expect windows_too_small_for(tab, ".rack li, .remark, .packing .walls, .conveyor, .big") == []
+  expect windows_too_small_for(tab, all_in_play) == []
 }
 
 test "nothing in a week's mornings and evenings is cut off at the side" {
@@ -73,4 +75,16 @@ test "nothing in a week's mornings and evenings is cut off at the side" {
   }
 
   expect cut_off == []
+}
+
+test "\"Take it out\" is level with the red button, and neither's words spill out" {
+  set_time_limit(120s)
+  tab = start_without_motion()
+  hurry_in(tab, 6)
+  for (width, height) in windows() {
+    tab.resize(width, height)
+    (red, button) = (tab.bounding_box("Seal the box"), tab.bounding_box("Take it out"))
+    expect red.y <= button.y and button.y + button.height <= red.y + red.height
+    expect not ["html", ".big", ".take-out"].any(part => tab.overflows_horizontally(css(part)))
+  }
 }

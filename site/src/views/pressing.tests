@@ -55,6 +55,18 @@ test "a press hurries the item that's next as it goes down, and no other" {
   expect tab.texts(css(".slip")) == ["1 of 8 items"]
 }
 
+test "\"Take it out\" counts as it goes down, so one that's too early is never spent" {
+  set_time_limit(120s)
+  (arrived, left_on_bench, label) =
+    each((5, "6 of 8 items", "Take it out"), (6, "2 of 8 items", "Used"))
+  tab = start_order_one()
+  hurry_in(tab, arrived)
+  tab.focus("Take it out")
+  means = each(Means.mouse, :finger, :key("backspace"), :key("enter"))
+  hold_through_an_arrival(tab, css(".take-out"), means)
+  expect tab.texts(css(".slip")) == [left_on_bench] and tab.is_visible(label)
+}
+
 test "the mouse's other button is no press" {
   tab = start_order_one()
   let_in(tab, 1)

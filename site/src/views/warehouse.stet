@@ -42,7 +42,7 @@ view JobOffer() {
 }
 
 view Controls() {
-  <div class="controls">
+  <div class="controls" class.under-way={game.phase != :ready}>
     if game.phase == :ready {
       if game.can_choose_pace {
         <PacePicker class="before setting"/>
@@ -65,8 +65,21 @@ view Controls() {
       <TimedButton class="after" on.press={game.hurry()}>
         <Icon name={icons.rewind}/>"Hurry" <Key name="←"/>
       </TimedButton>
+      <TakeOutButton/>
     }
   </div>
+}
+
+// It's never `disabled`, which would cost it the focus, and could hide the start of a press that's
+// still held when a Behemoth comes.
+view TakeOutButton() {
+  <TimedButton class="take-out" aria-disabled={not game.can_take_out} on.press={game.take_out()}>
+    if game.belt.has_taken_out {
+      "Used"
+    } else {
+      <Icon name={icons.undo_2}/>"Take it out" <Key name="Backspace"/>
+    }
+  </TimedButton>
 }
 
 // A click comes when the pointer lets go, and by then another item may have arrived. So this acts

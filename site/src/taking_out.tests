@@ -1,0 +1,204 @@
+// "Take it out" on the page: once in an order, and once on each day of a week.
+import test_tabs { BrowserTab, css, wait }
+
+import ./playing {
+  air_left, flawless, hurry_in, let_in, on_bench, open_after_days, open_order_one, open_week_one,
+  order_line, play, seal_boxes, start_order_one, time_card,
+}
+
+with test_tabs
+
+// The air and the boxes that have been shipped, and the items to come.
+fn tally(tab: BrowserTab) -> List<Text> { tab.texts(css(".tally dd:not(:has(.air-left))"))[..3] }
+
+fn last_sealed(tab: BrowserTab) -> Text {
+  boxes = tab.count(css(".unboxing svg[role=img]"))
+  tab.name_of(css(".unboxing li:nth-child({boxes}) svg[role=img]"))
+}
+
+fn is_television_out(tab: BrowserTab) -> Bool {
+  tally(tab) == ["2", "1", "30"] and on_bench(tab) == "Shoebox · 0 air" and tab.is_disabled("Used")
+}
+
+fn take_television_out(tab: BrowserTab) {
+  hurry_in(tab, 6)
+  expect on_bench(tab) == "Behemoth · 53 air" and tab.is_enabled("Take it out")
+  tab.press("backspace")
+  expect is_television_out(tab)
+}
+
+fn finish_flawlessly(tab: BrowserTab) {
+  tab.press("space")
+  play(tab, flawless[2..])
+}
+
+fn expect_backspace_to_do_nothing(tab: BrowserTab) {
+  before = (tab.screen(), tab.stored(:session, "game"))
+  tab.press("backspace")
+  expect (tab.screen(), tab.stored(:session, "game")) == before
+  expect tab.attribute(css(".take-out"), "aria-disabled") == "true"
+}
+
+test "the television comes out of the Behemoth, and the order can still be flawless" {
+  tab = start_order_one()
+  take_television_out(tab)
+  expect last_sealed(tab)
+    == "Hatbox with banana, alarm clock, tin of sardines, trumpet, alarm clock and 2 squares of air"
+  expect tab.name_of(css(".bench svg")) == "Shoebox with television and 0 squares of air"
+  finish_flawlessly(tab)
+  expect tab.texts(css("h2 strong")) == ["13"] and tab.texts(css(".note dd"))[0] == "11"
+  expect tab.texts(css(".stars")) == ["★★★★★"] and order_line(tab).contains("Your best: 13 air")
+}
+
+test "it does nothing and spends nothing until a Behemoth is open and the belt is running" {
+  tab = start_order_one()
+  expect_backspace_to_do_nothing(tab)
+  hurry_in(tab, 5)
+  expect_backspace_to_do_nothing(tab)
+  tab.fire_event("Take it out", "click")
+  expect on_bench(tab) == "Hatbox · 2 air"
+  hurry_in(tab, 1)
+  tab.press("p")
+  expect_backspace_to_do_nothing(tab)
+  expect tab.has_text(css("dialog dl"), "Take it out")
+    and tab.has_text(css("dialog dl"), "Backspace")
+  tab.click("Back to work")
+  match each("tap", "enter", "bare click") {
+    "tap" => tab.tap("Take it out")
+    "enter" => tab.press_in("Take it out", "enter")
+    else => tab.fire_event("Take it out", "click")
+  }
+
+  expect is_television_out(tab)
+
+  // Space still seals, whichever button has the focus.
+  tab.press("space")
+  expect tally(tab) == ["2", "2", "30"]
+}
+
+test "it stays spent after a reload, and trying again gives it back" {
+  set_time_limit(120s)
+  tab = start_order_one()
+  take_television_out(tab)
+  tab.reload()
+  expect tab.is_visible("Tea break") and is_television_out(tab)
+  tab.click("Back to work")
+  hurry_in(tab, 5)
+  expect on_bench(tab) == "Behemoth · 60 air"
+  expect_backspace_to_do_nothing(tab)
+  tab.reload()
+  tab.click("Back to work")
+  expect_backspace_to_do_nothing(tab)
+  wait(70s)
+  expect tab.texts(css("h2 strong")) == ["142"]
+  tab.click("Try it again")
+  tab.click("Start the belt")
+  take_television_out(tab)
+}
+
+test "so does starting over, in an order or a week" {
+  tab = if each(false, true) { open_order_one() } else { open_week_one() }
+  tab.set_frame_rate(10)
+  for _ in 0..2 {
+    tab.click("Start the belt")
+    take_television_out(tab)
+    tab.press("p")
+    tab.click(css("dialog button:not(.primary)"))
+  }
+}
+
+test "pressed an item late, it keeps the items in their order" {
+  tab = start_order_one()
+  hurry_in(tab, 7)
+  tab.press("backspace")
+  expect tally(tab) == ["2", "1", "29"] and tab.is_disabled("Used")
+  expect tab.name_of(css(".bench svg"))
+    == "Hatbox with television, pair of shades and 11 squares of air"
+}
+
+test "a Backspace that's held from before the Behemoth doesn't spend it" {
+  tab = start_order_one()
+  hurry_in(tab, 5)
+  tab.key_down("backspace")
+  let_in(tab, 1)
+  tab.key_repeat("backspace")
+  expect on_bench(tab) == "Behemoth · 53 air" and tab.is_enabled("Take it out")
+}
+
+test "each day of a week has its own" {
+  set_time_limit(120s)
+  tab = open_week_one()
+  tab.click("Start the belt")
+  take_television_out(tab)
+  finish_flawlessly(tab)
+  if each(false, true) { tab.reload() }
+  expect air_left(tab) == "70"
+  wait(2s)
+  tab.click("Next day")
+  tab.click("Start the belt")
+  hurry_in(tab, 7)
+  expect on_bench(tab) == "Behemoth · 59 air"
+  tab.click("Take it out")
+  expect last_sealed(tab).starts_with("Hatbox with") and tally(tab) == ["0", "1", "29"]
+  expect tab.name_of(css(".bench svg")) == "Tiddler with alarm clock and 2 squares of air"
+  expect air_left(tab) == "129"
+}
+
+test "an unused one doesn't carry over, and a reload doesn't give the day another" {
+  tab = open_after_days(1)
+  tab.click("Start the belt")
+  hurry_in(tab, 7)
+  tab.press("backspace")
+  tab.reload()
+  tab.click("Back to work")
+  hurry_in(tab, 7)
+  expect on_bench(tab).starts_with("Behemoth") and tab.is_visible("Used")
+  expect_backspace_to_do_nothing(tab)
+}
+
+test "the last item can come out, and the packer seals it at the usual moment" {
+  set_time_limit(120s)
+  tab = open_after_days(4)
+  tab.click("Start the belt")
+  seal_boxes(tab, [4, 1, 6, 5, 3, 2, 2, 1, 3, 2, 1, 1])
+  hurry_in(tab, 5)
+  expect on_bench(tab) == "Behemoth · 66 air"
+
+  // The last gap is a second and a half.
+  wait(1s)
+  tab.press("backspace")
+  expect last_sealed(tab).starts_with("Sleeve with") and tab.texts(css(".cost")) == ["+2 air"]
+  wait(300ms)
+  expect tab.name_of(css(".bench svg")) == "Cube with alarm clock and 5 squares of air"
+  wait(300ms)
+  expect tally(tab) == ["35", "14", "0"]
+  wait(2s)
+  expect time_card(tab)[4] == "Friday 36 35 171"
+  expect tab.texts(css(".ending h2")) == ["Kept the job with 171 air left"]
+}
+
+test "a game or a week from before there was such a button has it unspent" {
+  (address, saved) = each(
+    ("/?order=1", `{"order":1,"is_daily":false,"pace":"weekday","box_sizes":[],"on_bench":6}`),
+    (
+      "/?week=1",
+      `{"week":1,"pace":"weekday","earlier_days":[],"is_morning":false,"box_sizes":[],"on_bench":6}`,
+    ),
+  )
+  tab = open_order_one()
+  tab.visit(address)
+  tab.store(:session, "game", saved)
+  tab.reload()
+  tab.click("Back to work")
+  tab.press("backspace")
+  expect is_television_out(tab)
+}
+
+test "two tabs that play the same order at once each have their own" {
+  (one, other) = (start_order_one(), start_order_one())
+  for tab in [one, other] { take_television_out(tab) }
+  other.press("p")
+  other.click("Start over")
+  one.reload()
+  expect one.is_visible("Used")
+}
