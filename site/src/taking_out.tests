@@ -39,6 +39,17 @@ fn expect_backspace_to_do_nothing(tab: BrowserTab) {
   expect tab.attribute(css(".take-out"), "aria-disabled") == "true"
 }
 
+test "the start screen and each morning explain it, beside the button" {
+  (tab, how_often) = match each("order", "Monday", "Tuesday") {
+    "order" => (open_order_one(), "Once in an order")
+    "Monday" => (open_week_one(), "Once a day")
+    else => (open_after_days(1), "Once a day")
+  }
+
+  expect tab.is_visible("{how_often}, this lifts out the item that called for the Behemoth.")
+  expect tab.is_disabled("Take it out")
+}
+
 test "the television comes out of the Behemoth, and the order can still be flawless" {
   tab = start_order_one()
   take_television_out(tab)
@@ -51,7 +62,11 @@ test "the television comes out of the Behemoth, and the order can still be flawl
 }
 
 test "it does nothing and spends nothing until a Behemoth is open and the belt is running" {
-  tab = start_order_one()
+  set_time_limit(120s)
+  tab = open_order_one()
+  tab.set_frame_rate(10)
+  expect_backspace_to_do_nothing(tab)
+  tab.click("Start the belt")
   expect_backspace_to_do_nothing(tab)
   hurry_in(tab, 5)
   expect_backspace_to_do_nothing(tab)

@@ -22,7 +22,9 @@ pub view Warehouse() {
   if game.phase == :ready {
     if game.week is some(week) {
       <Morning week={week}/>
+      <SecondChance/>
     } else {
+      <SecondChance/>
       <JobOffer/>
       <Primer/>
     }
@@ -30,6 +32,15 @@ pub view Warehouse() {
     <div class="wide-only"><Unboxing parcels={game.shift.sealed} is_small={true}/></div>
   }
   if game.phase == :paused { <TeaBreak/> }
+}
+
+view SecondChance() {
+  live how_often = if game.week is none { "Once in an order" } else { "Once a day" }
+
+  <div class="offer">
+    <TakeOutButton/>
+    <p class="muted">"{@how_often}, this lifts out the item that called for the Behemoth."</p>
+  </div>
 }
 
 view JobOffer() {
