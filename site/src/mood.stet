@@ -1,4 +1,5 @@
 // How the packer feels about the parcel in front of him, and what he says.
+import ./days { Swap }
 import ./parcel { Parcel, max_items }
 import ./shift { Shift }
 
@@ -36,6 +37,8 @@ pub fn remark(shift: Shift, gives_hints: Bool) -> Text {
     ][turn]
   }
 }
+
+pub fn announce(swap: Swap) -> Text { "The {swap.comes.label} replaces the {swap.goes.label}." }
 
 fn hint(shift: Shift) -> Text {
   next = shift.with_next() else return "The next one won't go in."

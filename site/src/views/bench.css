@@ -46,7 +46,8 @@ text { font-weight: 700; text-anchor: middle; dominant-baseline: central; }
   position: absolute;
   top: 4cqw;
   left: 50%;
-  translate: -50%;
+  /* Words that are wider than the bench run over to the right, since the wall is on the left. */
+  translate: max(-50%, 2px - 50cqw);
   margin: 0;
   padding: 0.3em 0.9em;
   border: 2px solid var(--ink);
@@ -73,5 +74,5 @@ text { font-weight: 700; text-anchor: middle; dominant-baseline: central; }
 @media (max-width: 640px) and (orientation: portrait) {
   .bench { justify-self: center; width: clamp(12rem, 100svh - 27rem, 100%); margin-bottom: -4%; }
   .legs { display: none; }
-  .remark { top: 2cqw; font-size: max(3.9cqw, 0.8rem); }
+  .remark { top: 2cqw; translate: -50%; font-size: max(3.9cqw, 0.8rem); }
 }

@@ -1,6 +1,7 @@
 // The packer's bench. The middle of its top is at the origin.
+import ../days { swap_on }
 import ../game
-import ../mood { mood_about, remark }
+import ../mood { announce, mood_about, remark }
 import ../parcel { Parcel, max_items }
 import ./packer_art { Packer }
 import ./parcel_art { OpenParcel, SealedCarton, describe }
@@ -23,7 +24,13 @@ pub view Bench() {
         <text class="slip" x="72" y="6.3">"{parcel.items.size} of {max_items} items"</text>
       }
     </svg>
-    <p class="remark">{remark(game.shift, gives_hints: game.pace == :training)}</p>
+    <p class="remark">
+      if game.phase == :ready and game.week is some(week) and swap_on(week.day) is some(swap) {
+        {announce(swap)}
+      } else {
+        {remark(game.shift, gives_hints: game.pace == :training)}
+      }
+    </p>
   </div>
 }
 

@@ -88,3 +88,21 @@ test "\"Take it out\" is level with the red button, and neither's words spill ou
     expect not ["html", ".big", ".take-out"].any(part => tab.overflows_horizontally(css(part)))
   }
 }
+
+test "the longest swap that the packer says shows whole, with the red button" {
+  set_time_limit(120s)
+  tab = open_after_days(2)
+  var cut_off = List<(Int, Int)>()
+  for (width, height) in windows() {
+    tab.resize(width, height)
+    (words, wall) = (tab.bounding_box(css(".remark")), tab.bounding_box(css(".warehouse")))
+    red = tab.bounding_box("Start the belt")
+    if words.x < wall.x
+        or words.x + words.width > wall.x + wall.width
+        or red.y + red.height - words.y > F64(height) {
+      cut_off.push((width, height))
+    }
+  }
+
+  expect cut_off == []
+}

@@ -2,8 +2,8 @@
 import test_tabs { css, open_tab, wait }
 
 import ../playing {
-  air_left, chosen_pace, coming_up, flawless_week, hurry_in, let_in, on_bench, open_week_one,
-  order_line, play, work_day, work_flawless_days,
+  air_left, chosen_pace, coming_up, flawless_week, hurry_in, let_in, on_bench, open_after_days,
+  open_week_one, order_line, play, work_day, work_flawless_days,
 }
 
 with test_tabs
@@ -117,6 +117,20 @@ test "each later morning pictures its swap, shelves the day's cartons and keeps 
   tab.click("Start the week over")
   expect order_line(tab) == "Week 1, Monday · Today's order"
   expect air_left(tab) == "83" and chosen_pace(tab) == "Black Friday"
+}
+
+test "from Tuesday the packer says the morning's swap, until the belt starts" {
+  (days, words) = each(
+    (0, "I'll pack. You say when to seal."),
+    (1, "The Drawer replaces the Plank."),
+    (2, "The Pizza box replaces the Shoebox."),
+    (3, "The Cube replaces the Tiddler."),
+    (4, "The Sleeve replaces the Hatbox."),
+  )
+  tab = open_after_days(days)
+  expect tab.texts(css(".remark")) == [words]
+  tab.click("Start the belt")
+  expect tab.texts(css(".remark")) == ["I'll pack. You say when to seal."]
 }
 
 test "the packer, his hints and the best possible go by Tuesday's cartons, but order 2 doesn't" {
