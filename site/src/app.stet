@@ -45,6 +45,13 @@ view Masthead() {
 view OrderLine() {
   live is_todays = game.week is none and game.order_number == game.todays_number
 
+  // Following the link drops the game, so it only shows when there's no work to lose.
+  live links_to_today = if game.week is some(week) {
+    (game.phase == :ready and week.day == :monday) or game.is_week_over
+  } else {
+    not @is_todays and game.phase is :ready | :delivered
+  }
+
   <p>
     if game.week is some(week) {
       "Week {week.number}, {week.day.label}"
@@ -54,7 +61,7 @@ view OrderLine() {
       "Order {game.order_number}"
     }
     if game.personal_best is some(air) { " · Your best: {air} air" }
-    if not @is_todays and game.phase is :ready | :delivered {
+    if @links_to_today {
       " · " <a href="?order={game.todays_number}">"Today's order"</a>
     }
   </p>

@@ -41,6 +41,7 @@ pub live shift = @belt.shift
 pub live pace = @belt.pace
 pub live can_choose_pace = @phase == :ready and (@week?.day else :monday) == :monday
 pub live can_take_out = @phase == :playing and @belt.can_take_out()
+pub live is_week_over = @phase == :delivered and @week?.standing(@shift) is some(:sacked | :kept)
 
 pub live personal_best = if @week is some(week) {
   @week_records.value.best(week.number, @pace)

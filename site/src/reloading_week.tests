@@ -28,7 +28,7 @@ test "a week comes back at a delivery, in the morning and under way, until it's 
   wait(2s)
   tab.click("Next day")
   tab.reload()
-  expect order_line(tab) == "Week 1, Tuesday · Today's order" and air_left(tab) == "129"
+  expect order_line(tab) == "Week 1, Tuesday" and air_left(tab) == "129"
   expect tab.is_visible("Start the belt") and tab.count(css(".segmented")) == 0
 
   tab.click("Start the belt")
@@ -92,8 +92,15 @@ test "a link to the same week keeps it, whatever pace or order it names" {
 }
 
 test "going to another week or an order drops the week for good" {
-  tab = open_after_days(1)
   away = each("/?week=2", "/?order=2", "/?order=1", "/", "by the link")
+
+  // The link only shows at an ending, once there's a week to drop.
+  tab = if away == "by the link" {
+    open_after_days(4, box_sizes: careless)
+  } else {
+    open_after_days(1)
+  }
+
   if away == "by the link" { tab.click("Today's order") } else { tab.visit(away) }
   expect tab.is_visible("Start the belt") and tab.count(css(".segmented")) == 1
   if each(false, true) { tab.back() } else { tab.visit("/?week=1") }

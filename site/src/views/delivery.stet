@@ -21,17 +21,16 @@ pub view Delivery() {
   var packing = Packing.yours
   live best = best_parcels(game.shift.order, game.shift.shelf)
   live shown = if @packing == :yours { game.shift.sealed } else { @best }
-  live has_ending = game.week?.standing(game.shift) is some(:sacked | :kept)
 
   <div class="delivery" class.in-week={game.week is not none}>
     <div class="scene">
-      if game.week is some(week) and @has_ending { <Ending week={week} today={game.shift}/> }
+      if game.week is some(week) and game.is_week_over { <Ending week={week} today={game.shift}/> }
       <Doorstep key={@packing.name} parcels={@shown}/>
     </div>
     <DeliveryNote
       parcels={game.shift.sealed}
       least_air={total_air(@best)}
-      takes_focus={not @has_ending}
+      takes_focus={not game.is_week_over}
     />
     if game.week is some(week) {
       <div class="note evening"><Evening week={week} today={game.shift}/></div>

@@ -132,7 +132,7 @@ test "an early press on Next day does nothing, and a double click goes on by one
   wait(2s)
   tab.double_click("Next day")
   tab.reload()
-  expect order_line(tab) == "Week 1, Tuesday · Today's order" and air_left(tab) == "129"
+  expect order_line(tab) == "Week 1, Tuesday" and air_left(tab) == "129"
   expect tab.is_visible("Start the belt") and tab.is_visible("The pace is Black Friday all week.")
 }
 

@@ -2,8 +2,8 @@
 import test_tabs { css, open_tab, wait }
 
 import ../playing {
-  air_left, chosen_pace, coming_up, flawless_week, hurry_in, let_in, on_bench, open_after_days,
-  open_week_one, order_line, play, work_day, work_flawless_days,
+  air_left, careless, chosen_pace, coming_up, flawless_week, hurry_in, let_in, on_bench,
+  open_after_days, open_week_one, order_line, play, work_day, work_flawless_days,
 }
 
 with test_tabs
@@ -63,6 +63,23 @@ test "the link to today's order leaves the week, and Back returns to it" {
   expect order_line(tab) == "Week 1, Monday · Today's order" and air_left(tab) == "83"
 }
 
+test "that link shows only on Monday morning and at the two endings" {
+  set_time_limit(120s)
+  cases: List<(Int, List<Int>, Bool)> = [
+    (0, [], true),
+    (0, [5], false),
+    (0, flawless_week[0], false),
+    (1, [], false),
+    (3, flawless_week[3], false),
+    (4, [], false),
+    (0, careless, true),
+    (4, List.filled(36, 1), true),
+    (4, flawless_week[4], true),
+  ]
+  (days, box_sizes, has_link) = each(cases)
+  expect open_after_days(days, box_sizes: box_sizes).is_visible("Today's order") == has_link
+}
+
 test "each later morning pictures its swap, shelves the day's cartons and keeps Monday's pace" {
   set_time_limit(120s)
   tab = open_week_one()
@@ -100,7 +117,7 @@ test "each later morning pictures its swap, shelves the day's cartons and keeps 
     work_day(tab, flawless_week[day])
     tab.click("Next day")
     wait(5s)
-    expect order_line(tab) == "Week 1, {name} · Today's order"
+    expect order_line(tab) == "Week 1, {name}"
     expect air_left(tab) == left and on_bench(tab) == ""
     expect tab.texts(css(".swap figcaption")) == ["Goes: {goes}", "Comes: {comes}"]
     expect tab.texts(css(".rack li")).join(", ") == "{shelf}, Behemoth 11×8"
