@@ -1,6 +1,4 @@
 // The days of a working week.
-import fields
-
 import ./cartons { Carton, Shelf }
 
 // The margin is the air that a morning grants beyond the least possible.
@@ -11,8 +9,6 @@ pub table Day | label: Str  | shelf: Shelf | margin: Int {
   thursday    | "Thursday"  | :thursday    | 20
   friday      | "Friday"    | :friday      | 10
 }
-
-pub Day is fields.Fields
 
 pub data Swap { goes: Carton, comes: Carton }
 

@@ -1,7 +1,5 @@
 // Five orders in a row, with an allowance of air that carries over from day to day. A Week has what
 // was settled by this morning. Today's shift is on the belt, and is passed in where it counts.
-import fields
-
 import ./days { Day }
 import ./hindsight { is_least_air, least_air, there_is_one_least_air }
 import ./orders { OrderNumber }
@@ -220,7 +218,6 @@ pub proof fn the_job_can_always_be_kept(week: Week, today: Shift) {
 }
 
 pub data Entry { day: Day, granted: Int, shipped: Int, left: Int }
-pub Entry is fields.Fields
 
 // A row for each day, up to and including today.
 pub fn Week.time_card(self, today: Shift) -> List<Entry> {

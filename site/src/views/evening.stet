@@ -1,6 +1,4 @@
 // How the week stands at a day's delivery, and where to go from there.
-import extra/data_table
-
 import ../game
 import ../sharing
 import ../shift { Shift }
@@ -25,22 +23,23 @@ pub view Evening(week: Week, today: Shift) {
   </div>
 }
 
-view TimeCard(entries: List<Entry>) {
-  live columns = [
-    data_table.column("day", "Day", sortable: false),
-    data_table.column("granted", "Granted", sortable: false),
-    data_table.column("shipped", "Shipped", sortable: false),
-    data_table.column("left", "Left", sortable: false),
-  ]
-  live table = data_table.table(entries, entry => entry.day.name, @columns)
-
-  <data_table.Table table={@table} label="Time card" cards={false} class="time-card">
-    view cell(entry, field) {
-      match field {
-        "day" => "{entry.day.label}"
-        "left" => <AirLeft air={entry.left}/>
-        else => "{@table.cell_text(entry, field)}"
+// This isn't extra/data_table, which brings in a way to put unchecked text into the markup.
+view TimeCard(entries: [Entry]) {
+  <table class="time-card" aria-label="Time card">
+    <thead>
+      <tr>
+        for heading in ["Day", "Granted", "Shipped", "Left"] { <th scope="col">{heading}</th> }
+      </tr>
+    </thead>
+    <tbody>
+      for entry in entries key entry.day.name {
+        <tr>
+          <td>{entry.day.label}</td>
+          <td>{entry.granted}</td>
+          <td>{entry.shipped}</td>
+          <td><AirLeft air={entry.left}/></td>
+        </tr>
       }
-    }
-  </data_table.Table>
+    </tbody>
+  </table>
 }
