@@ -15,6 +15,7 @@ claim never uses Belt.advance except [game.run_until_over]
 
 // Every press that seals goes through the function that claims to save it.
 claim never uses Belt.seal except [game.seal]
+claim never uses Belt.take_out except [game.take_out]
 
 with Speaker = WebAudio {}
 

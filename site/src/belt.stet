@@ -25,10 +25,11 @@ pub type Belt {
   is_hurried: Bool = false,
 }
   claim 0 <= @waited_ms < @pace.first_gap_ms
+  claim if @has_taken_out { @shift.has_stopped_short() }
 
 pub fn Belt.new(order: [Item], shelf: Shelf, pace: Pace) -> Belt {
   claim result.shift == Shift(order, shelf) and result.pace == pace
-  claim result.waited_ms == 0 and not result.is_hurried
+  claim result.waited_ms == 0 and not result.is_hurried and not result.has_taken_out
 
   Belt { shift: Shift(order, shelf), pace }
 }
@@ -36,7 +37,7 @@ pub fn Belt.new(order: [Item], shelf: Shelf, pace: Pace) -> Belt {
 // Goes on from a shift, with a whole gap to wait for the next item.
 pub fn Belt.resume(shift: Shift, pace: Pace) -> Belt {
   claim result.shift == shift and result.pace == pace
-  claim result.waited_ms == 0 and not result.is_hurried
+  claim result.waited_ms == 0 and not result.is_hurried and not result.has_taken_out
 
   Belt { shift, pace }
 }
@@ -44,6 +45,13 @@ pub fn Belt.resume(shift: Shift, pace: Pace) -> Belt {
 // The same, for a game that was saved. It's none if nothing could have been taken out of that
 // shift.
 pub fn Belt.restore(shift: Shift, pace: Pace, has_taken_out: Bool) -> Belt? {
+  claim (result is none) == (has_taken_out and not shift.has_stopped_short())
+  claim if result is some(belt) {
+    belt.shift == shift and belt.pace == pace and belt.has_taken_out == has_taken_out
+  }
+
+  claim if result is some(belt) { belt.waited_ms == 0 and not belt.is_hurried }
+
   if has_taken_out and not shift.may_have_taken_out() { return none }
   Belt { shift, pace, has_taken_out }
 }
@@ -75,6 +83,7 @@ pub fn Belt.distance(self) -> F64 {
 pub fn Belt.advance(edit self, ms: Size) {
   spec waited = old @waited_ms + ms * (if old @is_hurried { hurry_factor } else { 1 })
   claim @shift.order == old @shift.order and @shift.shelf == old @shift.shelf and @pace == old @pace
+  claim @has_taken_out == old @has_taken_out
 
   // Nothing happens until the gap is up. Then the belt moves on, and a whole new gap begins.
   claim if waited < (old self).gap_ms() {
@@ -139,6 +148,16 @@ pub fn Belt.can_take_out(self) -> Bool { not @has_taken_out and @shift.open?.car
 
 // The player's second chance. Like a seal, it neither holds up the belt nor moves it on.
 pub fn Belt.take_out(edit self) {
+  claim if (old @shift.open)?.carton == :behemoth and not old @has_taken_out {
+    identical(self, Belt { ..old self, shift: @shift, has_taken_out: true })
+      and @shift.is_after_take_out(old @shift)
+  } else {
+    identical(self, old self)
+  }
+
+  claim never panics except ["deep recursion"]
+  claim terminates
+
   if not @can_take_out() { return }
   @shift.take_out()
   @has_taken_out = true

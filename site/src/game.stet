@@ -69,6 +69,8 @@ pub fn seal() {
 }
 
 pub fn take_out() {
+  claim after Belt.take_out(_) returned _ { save called }
+
   if not @can_take_out { return }
   @belt.take_out()
   save()

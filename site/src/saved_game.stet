@@ -42,7 +42,8 @@ pub fn SavedGame.belt(self) -> Belt? {
   Belt.restore(shift, @pace, @has_taken_out)
 }
 
-// No item is lost, repeated or moved, no seal is taken back, and every layout is as it was.
+// No item is lost, repeated or moved, no seal is taken back, and every layout is as it was. Nor
+// does a reload spend "Take it out", or give it back.
 pub proof fn a_game_reads_back(order: OrderNumber, is_daily: Bool, played: Belt) {
   require played.shift.order == orders.items_for(order), played.shift.shelf == :usual
   claim json.try_decode<SavedGame>(json.encode(SavedGame(order, is_daily, played))) is some(saved)
@@ -51,6 +52,7 @@ pub proof fn a_game_reads_back(order: OrderNumber, is_daily: Bool, played: Belt)
     and saved.belt() is some(resumed)
     and resumed.shift == played.shift
     and resumed.pace == played.pace
+    and resumed.has_taken_out == played.has_taken_out
 }
 
 // The allowance isn't saved. It's worked out again from the boxes, so no day can count twice.
@@ -102,6 +104,7 @@ pub proof fn a_week_reads_back(week: Week, is_morning: Bool, played: Belt) {
     and resumed_week == week
     and resumed.shift == played.shift
     and resumed.pace == played.pace
+    and resumed.has_taken_out == played.has_taken_out
 }
 
 // A save that fails takes the one before with it, which would bring back an earlier moment.

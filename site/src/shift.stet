@@ -2,7 +2,7 @@
 import ./cartons { Shelf }
 import ./goods { Item }
 import ./parcel { Parcel, any_good_can_travel_alone, can_travel, pack }
-import ./take_out { calls_for_behemoth, divide }
+import ./take_out { calls_for_behemoth, divide, is_division, needs_behemoth }
 
 pub type Shift {
   pub readonly order: List<Item>,
@@ -158,21 +158,49 @@ pub fn Shift.seal(edit self) {
   if @open.take() is some(parcel) { @sealed.push(parcel) }
 }
 
+pub spec fn Shift.is_after_take_out(self, earlier: Shift) -> Bool {
+  @order == earlier.order
+    and @shelf == earlier.shelf
+    and @coming == earlier.coming
+    and earlier.open is some(behemoth)
+    and @sealed.last() is some(before)
+    and @open is some(rest)
+    and @sealed == earlier.sealed + [before]
+    and is_division(behemoth, before, rest)
+}
+
 // Seals what was on the bench before the item that called for the Behemoth. That starts the next
 // box.
 pub fn Shift.take_out(edit self) {
   require @open?.carton == :behemoth
+  claim @is_after_take_out(old self)
 
   (before, rest) = divide(@open else panic("a Behemoth is open"))
   @sealed.push(before)
   @open = rest
 }
 
-// Some parcel was sealed without the item that would have made it a Behemoth, and that has arrived.
+// This parcel was sealed without the item that would have made it a Behemoth, and that has arrived.
+spec fn Shift.stops_short(self, box: Int) -> Bool {
+  0 <= box < @sealed.size
+    and (@sealed.get(box + 1) else @open) is some(next)
+    and calls_for_behemoth(next.items[0], @sealed[box])
+}
+
+pub spec fn Shift.has_stopped_short(self) -> Bool {
+  any box in 0..@sealed.size { @stops_short(box) }
+}
+
 pub fn Shift.may_have_taken_out(self) -> Bool {
-  for i, parcel in @sealed {
-    next = @sealed.get(i + 1) else @open else return false
-    if calls_for_behemoth(next.items[0], parcel) { return true }
+  claim result == @has_stopped_short()
+
+  for box, parcel in @sealed {
+    invariant every earlier in 0..box { not @stops_short(earlier) }
+
+    next = @sealed.get(box + 1) else @open else return false
+    if parcel.carton != :behemoth and needs_behemoth(parcel.items + [next.items[0]], @shelf) {
+      return true
+    }
   }
 
   false
