@@ -34,6 +34,16 @@ test "with the animations on, the pieces settle into that layout, and leave in i
   expect drawn_box(tab, ".departing") == shown
 }
 
+test "once the television is taken out, the Hatbox leaves in the layout that it had" {
+  tab = start_order_one()
+  let_in(tab, 6)
+  tab.press("backspace")
+  wait(100ms)
+  expect drawn_box(tab, ".departing").rows == ["33..1", "22551", "22551", "44444", "44444"]
+  wait(500ms)
+  expect drawn_box(tab, ".packing").rows == ["1111", "1111", "1111"]
+}
+
 test "an item goes in as it touches the beam, and is the same size in the carton" {
   tab = start_without_motion()
   wait(3200ms)
