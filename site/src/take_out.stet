@@ -83,6 +83,7 @@ proof fn room_for_both_parts(front: [Item], back: [Item], carton: Carton) {
     }
   } by {
     if is_layout(layout, front + back, carton) {
+      // Lift out either part, and the other is still laid out.
       room_without(layout, front, back, carton)
       room_without(layout, back, front, carton)
     }
