@@ -29,3 +29,34 @@ Each of these agrees with README.md, and could still hurt a player.
 - **Scrolling from the packer seals the box.** At 375×553, Pause and Hurry are below the screen. With three items of order 1 on the bench, a swipe up from the packer scrolled to them, and shipped the box too, since a press counts as the finger goes down.
 - **A late "Take it out" can leave a player worse off.** On order 62334912, let six items in, which makes a Behemoth with 42 air, and press Backspace. A Hatbox with 9 air is sealed, the other four items are in a Behemoth with 58, and the button reads "Used".
 - **Nothing says when the browser stops saving the game.** With the tab's storage made to refuse on a Thursday, play went on with no notice, and a reload gave a fresh Monday.
+
+## 2027-01-09, of 7ab967a
+
+A second look at the same code, in places that the review above left. Its two bugs are still open. I drove the built page in Chromium, with emulated touch. No real phone, other browser or screen reader was tried.
+
+- Records, games and a week that were saved by builds of f70cefb and 1b4db7b opened in this one, with "Take it out" unspent. It then did as the ticket's cases 4 and 6 say.
+- After each of about 590 random steps through orders and weeks, the page's markup matched a fresh load of the same save, apart from the pause, the focus, toasts and what's in motion. So no stale good, carton or total was left on the screen.
+- These were fine too: Thai, Persian and Arabic locales, time zones from −11 to +14, dark mode, forced colors, Caps Lock, a finger that just misses the red button, a jump over several history entries, and the red button's place after a reload in ten phone sizes. With the processor slowed six times, a Friday took 0.4 s to come back, and its play never stalled for more than 0.12 s before the delivery.
+- I also tried blocked and full storage, large text, turning the phone, and what lies under each notice and under the pause's buttons.
+
+### Bugs, worst first
+
+Both are small. I found no wrong score, carton or layout.
+
+1. **If the browser won't save, a notice covers the red button, and its "Dismiss" can hardly be read.**
+   - Input: set Chromium to block sites from saving data. On a 390×664 touch screen, open `?order=1`, tap Training, start, and let five items in. Tap the red button 6 pixels below its middle.
+   - Right answer: the Hatbox is sealed, with 2 air. README.md says "If the browser won't save, the game plays on". Any notice can be read, and so can the way to close it.
+   - What it did: nothing was sealed, with the television next. "Your changes couldn't be saved on this device." had come up at the tap on Training, and 20 seconds later it still lay over the lower half of the red button, and over parts of "Take it out", Pause and Hurry. Its "Dismiss" works, but is white on beige, at a contrast of 1.3 to 1, and at 1366×650 looks like a blank button.
+   - It does the same at 375×553. Full storage brings up the same notice.
+
+2. **The top edge of "Start the belt" takes a press, and doesn't start the belt.**
+   - Input: at 1280×800, open any order, and click "Start the belt" 2 pixels below its top, without moving the mouse.
+   - Right answer: the belt starts, since the press was on the button. "Seal the box" does count a press that near its top.
+   - What it did: the start screen stayed. That goes for the top 3 pixels or so, by mouse, and by finger at 390×664. Nothing is lost, and a press lower down works.
+
+### For the owner to decide
+
+- **A pause that comes unasked can put "Start the week over" under the player's finger.** This adds to the point above about that button. The game pauses when its window loses the focus, and the button lay over the packer in all five upright phone sizes that I measured. At 390×844 on a Friday, I sent the window a blur event, and tapped the packer at (195, 470) a quarter of a second later, as if to seal. The week was erased. A delivery's buttons ignore a press for their first second, and this one doesn't.
+- **Turning the phone on its side hides every button of the game, and the belt runs on.** After a turn from 390×664 to 750×340, the red button, "Take it out", Pause and Hurry were all below the screen. They fit if the player scrolls, or starts the belt with the phone already turned.
+- **With very large text, "Take it out" is cut off on a phone.** With the browser's font size at 24, about a third of it was off the side at 390×664, and more than half at 360×640. At 20, its words still showed.
+- **P doesn't pause with a Russian keyboard layout.** I sent the P key as that layout does, as "з", and the belt ran on.
