@@ -1,7 +1,7 @@
 // The second half of a double press on "Back to work" does nothing, and any other press counts.
 import test_tabs { BrowserTab, css, wait }
 
-import ../playing { hurry_in, on_bench, start_order_one }
+import ../playing { hurry_in, on_bench, open_order_one, start_order_one }
 
 with test_tabs
 
@@ -13,11 +13,7 @@ fn middle_of(tab: BrowserTab, target: Str) -> Spot {
   Spot { x: box.x + box.width / 2.0, y: box.y + box.height / 2.0 }
 }
 
-fn tap_at(tab: BrowserTab, spot: Spot) {
-  page = tab.bounding_box(css("main"))
-  tab.finger_down(css("main"), spot.x - page.x, spot.y - page.y)
-  tab.finger_up()
-}
+fn tap_at(tab: BrowserTab, spot: Spot) { press_at(tab, "main", spot, :finger) }
 
 fn pause_with_behemoth(width: Int, height: Int) -> BrowserTab {
   tab = start_order_one()
@@ -78,5 +74,127 @@ test "after one tap, a key, a tap elsewhere or a later tap on the same spot seal
     else => tab.press("space")
   }
 
+  expect shipped(tab) == ["53", "1"]
+}
+
+type Pointer = mouse | finger
+
+// `layer` is the dialog while there is one, and otherwise the page.
+fn press_at(tab: BrowserTab, layer: Str, spot: Spot, pointer: Pointer, held_for: Duration = 0s) {
+  box = tab.bounding_box(css(layer))
+  (x, y) = (spot.x - box.x, spot.y - box.y)
+  match pointer {
+    :mouse => {
+      tab.point_at(css(layer), x, y)
+      tab.pointer_down()
+      wait(held_for)
+      tab.pointer_up()
+    }
+
+    :finger => {
+      tab.finger_down(css(layer), x, y)
+      wait(held_for)
+      tab.finger_up()
+    }
+  }
+}
+
+// A quick way to the same pause, in which every control has something to do.
+fn reload_with_behemoth(tab: BrowserTab) {
+  saved = `{"order":1,"is_daily":false,"pace":"weekday","box_sizes":[],"on_bench":6}`
+  tab.store(:session, "game", saved)
+  tab.reload()
+  tab.set_frame_rate(10)
+  wait(1s)
+}
+
+// The point of the target that's nearest to `spot`, clear of its round corners.
+fn nearest_in(tab: BrowserTab, target: Str, spot: Spot) -> Spot {
+  box = tab.bounding_box(target)
+  Spot {
+    x: spot.x.clamp(box.x + 8.0, box.x + box.width - 8.0),
+    y: spot.y.clamp(box.y + 8.0, box.y + box.height - 8.0),
+  }
+}
+
+test "the second half does nothing on any control, by mouse or finger, however long it's held" {
+  set_time_limit(120s)
+
+  // Each control is beside "Back to work" in its window. Pause is only if the window changes.
+  (control, (width, height), (later_width, later_height)) = each(
+    (".bench", (390, 844), (390, 844)),
+    (".big", (800, 600), (800, 600)),
+    (".take-out", (360, 1220), (360, 1220)),
+    (".controls .after", (641, 640), (641, 640)),
+    (".controls .before", (1200, 880), (1920, 950)),
+  )
+  tab = open_order_one()
+  for pointer in Pointer.all {
+    for held_for in [0s, 700ms] {
+      tab.resize(later_width, later_height)
+      reload_with_behemoth(tab)
+      second = nearest_in(tab, css(control), middle_of(tab, "Back to work"))
+      tab.resize(width, height)
+      first = nearest_in(tab, "Back to work", second)
+      expect (second.x - first.x).hypot(second.y - first.y) < 40.0
+
+      press_at(tab, "dialog", first, pointer)
+      tab.resize(later_width, later_height)
+      wait(150ms)
+      press_at(tab, "main", second, pointer, held_for: held_for)
+      wait(1s)
+      expect runs_with_behemoth(tab)
+
+      // Nor has it moved the focus from the red button.
+      tab.press("enter")
+      expect shipped(tab) == ["53", "1"]
+    }
+  }
+}
+
+test "a press is the second half just if it's within half a second and 40 pixels of the first" {
+  set_time_limit(120s)
+  pointer = each(Pointer.all)
+  tab = open_order_one()
+  tab.resize(390, 844)
+  for (gap, dx, dy, counts) in [
+    (0ms, 0.0, 0.0, false),
+    (490ms, 0.0, 0.0, false),
+    (510ms, 0.0, 0.0, true),
+    (100ms, -39.0, 0.0, false),
+    (100ms, -41.0, 0.0, true),
+    (100ms, 0.0, 39.0, false),
+    (100ms, 0.0, 41.0, true),
+    (490ms, 27.0, -27.0, false),
+    (0ms, 30.0, -30.0, true),
+  ] {
+    reload_with_behemoth(tab)
+    first = middle_of(tab, "Back to work")
+    press_at(tab, "dialog", first, pointer)
+    wait(gap)
+    press_at(tab, "main", Spot { x: first.x + dx, y: first.y + dy }, pointer)
+    expect shipped(tab) == if counts { ["53", "1"] } else { ["0", "0"] }
+  }
+}
+
+test "a press on another button counts at once, as does a click alone, or a tap after a key" {
+  set_time_limit(120s)
+  tab = open_order_one()
+  tab.resize(390, 844)
+  reload_with_behemoth(tab)
+  spot = middle_of(tab, "Back to work")
+  tab.tap("Back to work")
+  tab.tap("Pause")
+  expect tab.is_visible("Tea break")
+
+  wait(1s)
+  tab.tap("Back to work")
+  tap_at(tab, spot)
+  tab.fire_event("Take it out", "click")
+  expect shipped(tab) == ["2", "1"]
+
+  reload_with_behemoth(tab)
+  tab.press("enter")
+  tap_at(tab, spot)
   expect shipped(tab) == ["53", "1"]
 }
