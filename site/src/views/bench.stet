@@ -3,6 +3,7 @@ import ../days { swap_on }
 import ../game
 import ../mood { announce, mood_about, remark }
 import ../parcel { Parcel, max_items }
+import ../presses
 import ./packer_art { Packer }
 import ./parcel_art { OpenParcel, SealedCarton, describe }
 
@@ -10,7 +11,7 @@ pub view Bench() {
   live label = if game.shift.open is some(parcel) { describe(parcel) } else { "The bench is empty" }
 
   // This is only a shortcut for the button below, and like that it acts as the pointer goes down.
-  <div class="bench" role="presentation" on.pointerdown={if event.button == 0 { game.seal() }}>
+  <div class="bench" role="presentation" on.pointerdown={if presses.counts(event) { game.seal() }}>
     <svg viewBox="-80 -135 160 160" role="img" aria-label={@label}>
       <Packer mood={mood_about(game.shift.open)} holding={game.shift.open?.carton}/>
       <path class="legs" d="M-60 8v17M60 8v17"/>

@@ -4,6 +4,7 @@ import widgets/shortcuts
 
 import ../game
 import ../keys
+import ../presses
 
 pub view TeaBreak() {
   <dialog.AlertDialog aria-label="Paused" on.close={game.start()} on.keydown={keys.press(event)}>
@@ -14,7 +15,16 @@ pub view TeaBreak() {
       <button on.click={game.reset()}>
         if game.week is none { "Start over" } else { "Start the week over" }
       </button>
-      <button class="primary" autofocus on.click={game.start()}>"Back to work"</button>
+      <button
+        class="primary"
+        autofocus
+        on.click={
+          presses.ignore_second_half(event)
+          game.start()
+        }
+      >
+        "Back to work"
+      </button>
     </footer>
   </dialog.AlertDialog>
 }

@@ -97,7 +97,7 @@ view TakeOutButton() {
 // as the pointer goes down, and on a click only if no pointer made it, as when Enter is pressed.
 view TimedButton(children: view(), on.press, ...button) {
   <button
-    on.pointerdown={if event.button == 0 { on.press() }}
+    on.pointerdown={if presses.counts(event) { on.press() }}
     on.click={if presses.pointer_down_time(event) is none { on.press() }}
     ...
   >
