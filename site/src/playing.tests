@@ -124,3 +124,52 @@ pub fn open_after_days(count: Int, box_sizes: List<Int> = []) -> BrowserTab {
   tab.reload()
   tab
 }
+
+// Week 1 after four flawless days, paused with two boxes sealed on Friday.
+pub fn open_friday() -> BrowserTab { open_after_days(4, box_sizes: [4, 1]) }
+
+pub fn is_paused_on_friday(tab: BrowserTab) -> Bool {
+  tab.is_visible("Tea break")
+    and order_line(tab) == "Week 1, Friday"
+    and tab.texts(css(".tally dd"))[..4] == ["203", "3", "2", "31"]
+}
+
+pub fn is_fresh_monday(tab: BrowserTab) -> Bool {
+  order_line(tab).starts_with("Week 1, Monday")
+    and tab.is_visible("Start the belt")
+    and tab.texts(css(".tally dd"))[..4] == ["83", "0", "0", "36"]
+    and on_bench(tab) == ""
+}
+
+pub type Means = mouse | finger | space | enter | bare_click
+
+// Begins a press now, and ends it after this long. A key repeats before it's let go.
+pub fn press_for(tab: BrowserTab, button: Str, means: Means, time: Duration) {
+  match means {
+    :mouse => {
+      tab.hover(button)
+      tab.pointer_down()
+      wait(time)
+      tab.pointer_up()
+    }
+
+    :finger => {
+      tab.finger_down(button, 20.0, 10.0)
+      wait(time)
+      tab.finger_up()
+    }
+
+    :space | :enter => {
+      tab.focus(button)
+      tab.key_down(means.name)
+      wait(time)
+      tab.key_repeat(means.name)
+      tab.key_up(means.name)
+    }
+
+    :bare_click => {
+      tab.fire_event(button, "click")
+      wait(time)
+    }
+  }
+}

@@ -3,19 +3,12 @@ import test_tabs { BrowserTab, css, open_tab, wait }
 
 import ./belt { Pace }
 import ./playing {
-  air_left, careless, chosen_pace, flawless, flawless_week, hurry_in, just_enough, on_bench,
-  one_too_many, open_after_days, open_week_one, order_line, saved_week, seal_boxes, start_order_one,
-  time_card, work_day,
+  air_left, careless, chosen_pace, flawless, flawless_week, hurry_in, is_fresh_monday, just_enough,
+  on_bench, one_too_many, open_after_days, open_week_one, order_line, saved_week, seal_boxes,
+  start_order_one, time_card, work_day,
 }
 
 with test_tabs
-
-fn is_fresh_monday(tab: BrowserTab) -> Bool {
-  order_line(tab).starts_with("Week 1, Monday")
-    and tab.is_visible("Start the belt")
-    and tab.texts(css(".tally dd"))[..4] == ["83", "0", "0", "36"]
-    and on_bench(tab) == ""
-}
 
 test "a week comes back at a delivery, in the morning and under way, until it's started over" {
   set_time_limit(120s)

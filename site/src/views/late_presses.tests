@@ -2,8 +2,8 @@
 import test_tabs { BrowserTab, becomes_true, css, wait }
 
 import ../playing {
-  air_left, flawless, hurry_in, just_enough, one_too_many, open_after_days, open_order_one,
-  open_week_one, order_line, saved_week, seal_boxes, start_order_one,
+  Means, press_for, air_left, flawless, hurry_in, just_enough, one_too_many, open_after_days,
+  open_order_one, open_week_one, order_line, saved_week, seal_boxes, start_order_one,
 }
 
 with test_tabs
@@ -28,39 +28,6 @@ test "a late tap on a tall phone leaves the pile, and a fresh one tries the orde
   wait(1s)
   tab.tap("Try it again")
   expect tab.is_visible("Start the belt")
-}
-
-type Means = mouse | finger | space | enter | bare_click
-
-// Begins a press now, and ends it after this long. A key repeats before it's let go.
-fn press_for(tab: BrowserTab, button: Str, means: Means, time: Duration) {
-  match means {
-    :mouse => {
-      tab.hover(button)
-      tab.pointer_down()
-      wait(time)
-      tab.pointer_up()
-    }
-
-    :finger => {
-      tab.finger_down(button, 20.0, 10.0)
-      wait(time)
-      tab.finger_up()
-    }
-
-    :space | :enter => {
-      tab.focus(button)
-      tab.key_down(means.name)
-      wait(time)
-      tab.key_repeat(means.name)
-      tab.key_up(means.name)
-    }
-
-    :bare_click => {
-      tab.fire_event(button, "click")
-      wait(time)
-    }
-  }
 }
 
 // Stops as the delivery appears.
