@@ -2,7 +2,8 @@
 import test_tabs { BrowserTab, css, wait }
 
 import ../playing {
-  is_fresh_monday, is_paused_on_friday, let_in, open_friday, press_for, seal_boxes, start_order_one,
+  Means, air_left, is_fresh_monday, is_paused_on_friday, let_in, open_friday, press_for, seal_boxes,
+  start_order_one,
 }
 
 with test_tabs
@@ -46,4 +47,70 @@ test "an order isn't started over by a tap that comes just after an unasked paus
   wait(2s)
   tab.tap("Start over")
   expect tab.is_visible("Start the belt")
+}
+
+// The boxes that have been shipped, as a reload finds them.
+fn boxes_kept(tab: BrowserTab) -> Text {
+  tab.reload()
+  tab.texts(css(".tally dd")).reversed()[2]
+}
+
+type Screen = order_pause | week_pause | week_question
+
+// Two boxes have been sealed, and the screen has only just appeared.
+fn bring_up(screen: Screen) -> BrowserTab {
+  tab = if screen == :order_pause { start_order_one() } else { open_friday() }
+  if screen == :order_pause { seal_boxes(tab, [1, 1]) } else { tab.press("p") }
+  tab.press("p")
+  if screen == :week_question { tab.press_in("Start the week over", "enter") }
+  tab
+}
+
+test "no press that begins in a dialog's first second loses the game, whatever its button" {
+  set_time_limit(120s)
+  (screen, means) = (each(Screen.all), each(Means.all))
+  tab = bring_up(screen)
+  for button in tab.texts(css("dialog button")) {
+    wait(850ms)
+    press_for(tab, button, means, 1500ms)
+    expect boxes_kept(tab) == "2"
+    if screen == :week_question { tab.press_in("Start the week over", "enter") }
+  }
+}
+
+test "after that second, any kind of press starts an order over, or answers the question" {
+  set_time_limit(120s)
+  (screen, button) = each((Screen.order_pause, "Start over"), (:week_question, "Throw it away"))
+  tab = bring_up(screen)
+  wait(1150ms)
+  press_for(tab, button, each(Means.all), 0s)
+  expect tab.is_visible("Start the belt") and boxes_kept(tab) == "0"
+}
+
+test "the belt stands still during the question, and Keep it's keys go back to the pause" {
+  tab = bring_up(:week_question)
+  for key in ["p", "left", "backspace"] { tab.press(key) }
+  wait(1m)
+  expect tab.is_visible(question) and air_left(tab) == "203"
+
+  // If the key is held, it doesn't go on to end the pause.
+  key = each("escape", "enter", "space")
+  tab.key_down(key)
+  tab.key_repeat(key)
+  tab.key_up(key)
+  wait(1m)
+  expect is_paused_on_friday(tab) and tab.is_focused("Back to work")
+  tab.press("p")
+  let_in(tab, 1)
+  tab.press("enter")
+  expect tab.texts(css(".tally dd"))[2] == "3"
+}
+
+test "each asking of the question has a first second of its own" {
+  tab = bring_up(:week_question)
+  wait(2s)
+  tab.press("escape")
+  tab.press_in("Start the week over", "enter")
+  tab.press_in("Throw it away", "enter")
+  expect tab.is_visible(question)
 }
