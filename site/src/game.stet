@@ -15,7 +15,8 @@ import ./week { Week, read_week_number }
 // If the browser stalls, the belt stalls with it, so that the player loses no chance to seal.
 const longest_frame_ms = 100
 
-pub type Phase = ready | playing | paused | delivered
+// `asking` is a pause in which the player has been asked whether to throw the week away.
+pub type Phase = ready | playing | paused | asking | delivered
 
 pub var todays_number = number_for_today()
 live linked_number = orders.read_number(router.query("order") else "")
@@ -83,6 +84,10 @@ pub fn hurry() {
 pub fn pause() {
   if @phase == :playing and not @shift.is_over() { @phase = :paused }
 }
+
+pub fn ask_to_reset() { @phase = :asking }
+
+pub fn keep_week() { @phase = :paused }
 
 pub fn reset() { start_afresh(@pace) }
 

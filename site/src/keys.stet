@@ -24,13 +24,14 @@ live commands: List<Command<Move>> = match game.phase {
   :ready => before_play
   :playing => during_play
   :paused => while_paused
-  :delivered => []
+  :asking | :delivered => []
 }
 
 pub fn press(event: KeyEvent) {
   // A key that's held down would seal every item into a box of its own. That goes for Enter too,
-  // which presses the focused button again each time that it repeats.
-  if event.repeat and event.key == "Enter" { event.prevent_default() }
+  // which presses the focused button again each time that it repeats, and Escape would go on from
+  // closing the question to ending the pause.
+  if event.repeat and event.key is "Enter" | "Escape" { event.prevent_default() }
   move = @listener.press(event, @commands) else return
   if event.repeat { return }
 

@@ -1,6 +1,6 @@
 import test_tabs { css, open_tab, wait }
 
-import ./playing { let_in, on_bench, open_order_one, start_order_one }
+import ./playing { let_in, on_bench, open_order_one, start_order_one, start_over }
 
 with test_tabs
 
@@ -57,7 +57,7 @@ test "starting over puts everything back on the belt" {
   tab.press("space")
   let_in(tab, 1)
   tab.click("Pause")
-  tab.click("Start over")
+  start_over(tab)
   wait(10s)
   expect tab.texts(css(".tally dd")) == ["0", "0", "36", "1.0×"] and on_bench(tab) == ""
 }

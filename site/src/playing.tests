@@ -81,6 +81,14 @@ pub fn open_week_one() -> BrowserTab {
   tab
 }
 
+// From a pause, in an order or a week.
+pub fn start_over(tab: BrowserTab) {
+  is_week = tab.is_visible("Start the week over")
+  if is_week { tab.click("Start the week over") }
+  wait(1200ms)
+  tab.click(if is_week { "Throw it away" } else { "Start over" })
+}
+
 pub fn air_left(tab: BrowserTab) -> Text { tab.texts(css("dd .air-left")).join("") }
 
 pub fn order_line(tab: BrowserTab) -> Text { tab.texts(css("hgroup p"))[0] }

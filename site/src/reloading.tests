@@ -3,7 +3,7 @@ import test_tabs { BrowserTab, css, open_tab, wait }
 
 import ./playing {
   careless, flawless, hurry_in, let_in, on_bench, open_order_one, order_line, play, seal_boxes,
-  start_order_one,
+  start_order_one, start_over,
 }
 
 with test_tabs
@@ -35,7 +35,7 @@ test "a game comes back paused, at its own pace, and in its own tab alone" {
   other.click("Start the belt")
   seal_boxes(other, [1])
   other.click("Pause")
-  other.click("Start over")
+  start_over(other)
 
   tab.reload()
   wait(10s)
@@ -54,7 +54,7 @@ test "a seal is kept from the moment it's made, until the player starts over" {
   seal_boxes(tab, [1])
   tab.reload()
   expect tally(tab) == ["3", "1", "35"] and on_bench(tab) == ""
-  tab.click("Start over")
+  start_over(tab)
   tab.reload()
   expect is_at_start(tab)
 }
@@ -229,7 +229,7 @@ test "after midnight, an unfinished game comes back under its number, until it's
   reload_and_resume(tab)
   tab.reload()
   expect order_line(tab) == "Order 20270301" and tally(tab) == shipped
-  tab.click("Start over")
+  start_over(tab)
   tab.reload()
   expect order_line(tab) == "Today's order" and is_at_start(tab)
 }

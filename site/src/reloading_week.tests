@@ -5,7 +5,7 @@ import ./belt { Pace }
 import ./playing {
   air_left, careless, chosen_pace, flawless, flawless_week, hurry_in, is_fresh_monday, just_enough,
   on_bench, one_too_many, open_after_days, open_week_one, order_line, saved_week, seal_boxes,
-  start_order_one, time_card, work_day,
+  start_order_one, start_over, time_card, work_day,
 }
 
 with test_tabs
@@ -35,7 +35,7 @@ test "a week comes back at a delivery, in the morning and under way, until it's 
   wait(2200ms)
   expect tab.texts(css(".tally dd"))[3] == "34"
   tab.click("Pause")
-  tab.click("Start the week over")
+  start_over(tab)
   expect is_fresh_monday(tab) and chosen_pace(tab) == "Black Friday"
   tab.reload()
   expect is_fresh_monday(tab)

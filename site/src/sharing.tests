@@ -3,7 +3,7 @@ import test_tabs { css, open_tab, wait }
 import ./belt { Pace }
 import ./playing {
   careless, chosen_pace, flawless_week, open_after_days, open_order_one, open_week_one, order_line,
-  play, work_day,
+  play, start_over, work_day,
 }
 
 with test_tabs
@@ -48,7 +48,7 @@ test "the player may pick another pace than the link's, and their game keeps it"
   wait(4s)
   expect tab.texts(css(".tally dd"))[2] == "36"
   tab.click("Pause")
-  tab.click("Start over")
+  start_over(tab)
   expect chosen_pace(tab) == "Training"
 }
 

@@ -3,7 +3,7 @@ import test_tabs { BrowserTab, css, wait }
 
 import ./playing {
   air_left, flawless, hurry_in, let_in, on_bench, open_after_days, open_order_one, open_week_one,
-  order_line, play, seal_boxes, start_order_one, time_card,
+  order_line, play, seal_boxes, start_order_one, start_over, time_card,
 }
 
 with test_tabs
@@ -118,7 +118,7 @@ test "so does starting over, in an order or a week" {
     tab.click("Start the belt")
     take_television_out(tab)
     tab.press("p")
-    tab.click(css("dialog button:not(.primary)"))
+    start_over(tab)
   }
 }
 
@@ -213,7 +213,7 @@ test "two tabs that play the same order at once each have their own" {
   (one, other) = (start_order_one(), start_order_one())
   for tab in [one, other] { take_television_out(tab) }
   other.press("p")
-  other.click("Start over")
+  start_over(other)
   one.reload()
   expect one.is_visible("Used")
 }

@@ -2,8 +2,8 @@ import ../presses
 
 const late_press_ms = 1000.0
 
-// A button that throws the pile away. It can appear where the red button was, so it ignores a press
-// that began before it had been showing for a second.
+// A button that throws a game or its pile away. It can appear under a finger that was aimed at
+// something else, so it ignores a press that began before it had been showing for a second.
 pub view LeaveButton(children: view(), on.press, ...button) {
   var shown_at: F64? = none
 

@@ -3,7 +3,7 @@ import test_tabs { css, open_tab, wait }
 
 import ../playing {
   air_left, careless, chosen_pace, coming_up, flawless_week, hurry_in, let_in, on_bench,
-  open_after_days, open_week_one, order_line, play, work_day, work_flawless_days,
+  open_after_days, open_week_one, order_line, play, start_over, work_day, work_flawless_days,
 }
 
 with test_tabs
@@ -131,7 +131,7 @@ test "each later morning pictures its swap, shelves the day's cartons and keeps 
   hurry_in(tab, 4)
   expect on_bench(tab) == "Behemoth · 66 air"
   tab.click("Pause")
-  tab.click("Start the week over")
+  start_over(tab)
   expect order_line(tab) == "Week 1, Monday · Today's order"
   expect air_left(tab) == "83" and chosen_pace(tab) == "Black Friday"
 }

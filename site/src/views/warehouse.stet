@@ -9,7 +9,7 @@ import ./morning { Morning }
 import ./pace_picker { PacePicker }
 import ./primer { Primer }
 import ./rack { Rack }
-import ./tea_break { TeaBreak }
+import ./tea_break { TeaBreak, ThrowAwayQuestion }
 import ./unboxing { Unboxing }
 
 pub view Warehouse() {
@@ -32,6 +32,7 @@ pub view Warehouse() {
     <div class="wide-only"><Unboxing parcels={game.shift.sealed} is_small={true}/></div>
   }
   if game.phase == :paused { <TeaBreak/> }
+  if game.phase == :asking { <ThrowAwayQuestion/> }
 }
 
 view SecondChance() {
