@@ -1,9 +1,10 @@
 // A week outlasts a trip to another address, until another belt is started in its tab.
+import random
 import test_tabs { BrowserTab, css, wait }
 
 import ./playing {
   air_left, flawless_week, hurry_in, is_fresh_monday, is_paused_on_friday, on_bench,
-  open_after_days, open_friday, order_line, play,
+  open_after_days, open_friday, open_week_one, order_line, play, seal_boxes,
 }
 
 with test_tabs
@@ -43,4 +44,99 @@ test "a look at another week or an order keeps the week, and starting its belt d
   tab.click("Start the belt")
   tab.visit("/?week=1")
   expect is_fresh_monday(tab)
+}
+
+table Place  | address: Str {
+  the_week   | "/?week=1"
+  its_link   | "/?week=1&order=7&pace=training"
+  other_week | "/?week=2"
+  its_order  | "/?order=1"
+  today      | "/"
+}
+
+type Step = visit(Place) | back | forward | reload | follow_link | pick_pace | work
+
+// The figures, the goods in the open box and on the belt, and whether "Take it out" is spent.
+fn standing(tab: BrowserTab) -> List<Text> {
+  tab.texts(css(".tally dd, .readout, .slip, .rider text, .take-out"))
+}
+
+// The week is left with its belt running, and Forward goes to another address without a new load.
+fn take_trip(steps: [Step]) {
+  tab = open_week_one()
+  tab.click("Today's order")
+  tab.back()
+  tab.click("Black Friday")
+  tab.click("Start the belt")
+  hurry_in(tab, 6)
+  tab.press("backspace")
+
+  var kept: List<Text>? = standing(tab)
+  var behind = 1, ahead = 1
+  for step in steps + [:visit(:the_week)] {
+    is_at_week = tab.address().starts_with("/?week=1")
+    match step {
+      :visit(place) => if place.address == tab.address() {
+        tab.reload()
+      } else {
+        tab.visit(place.address)
+        (behind, ahead) = (behind + 1, 0)
+      }
+
+      :back => if behind > 0 {
+        tab.back()
+        (behind, ahead) = (behind - 1, ahead + 1)
+      }
+
+      :forward => if ahead > 0 {
+        tab.forward()
+        (behind, ahead) = (behind + 1, ahead - 1)
+      }
+
+      :reload => tab.reload()
+      :follow_link => if tab.count(css("hgroup a")) == 1 {
+        tab.click(css("hgroup a"))
+        (behind, ahead) = (behind + 1, 0)
+      }
+
+      :pick_pace => if tab.count(css(".segmented")) == 1 { tab.click("Training") }
+      :work => if not is_at_week {
+        tab.press("space")
+        kept = none
+      } else if kept is not none {
+        if tab.is_visible("Tea break") { tab.press("p") }
+        seal_boxes(tab, [1])
+        kept = standing(tab)
+      }
+    }
+
+    if not tab.address().starts_with("/?week=1") { continue }
+    if kept is some(expected) {
+      expect standing(tab) == expected
+    } else {
+      expect is_fresh_monday(tab)
+    }
+  }
+
+  // At any other pace, the next item would take over 2 seconds.
+  expected = kept else return
+  tab.click("Back to work")
+  wait(2200ms)
+  expect standing(tab) != expected
+}
+
+// These come from seeds, since each takes seconds and a test with a parameter is run 200 times.
+test "after a random trip, the week is as it was left, unless another belt was started" {
+  set_time_limit(120s)
+  var dice = random.new(each(1..=12))
+  steps = Place.all.map(place => Step.visit(place))
+    + [:back, :back, :back, :forward, :forward, :reload, :follow_link, :pick_pace, :work]
+  take_trip(List.filled_by(12, _ => steps[dice.below(steps.size)]))
+}
+
+test "so it is after each way of leaving it and coming back" {
+  set_time_limit(120s)
+  away = each(Step.back, :forward, :visit(:other_week), :visit(:its_order), :visit(:today))
+  home = if away == :back { Step.forward } else { :back }
+  take_trip([away, each(Step.pick_pace, :reload, :work), home, :work, away, :visit(:its_link)])
 }
