@@ -46,7 +46,7 @@ view Masthead() {
 view OrderLine() {
   live is_todays = game.week is none and game.order_number == game.todays_number
 
-  // Following the link drops the game, so it only shows when there's no work to lose.
+  // The link leaves the game, so it only shows when there's no work under way.
   live links_to_today = if game.week is some(week) {
     (game.phase == :ready and week.day == :monday) or game.is_week_over
   } else {

@@ -89,13 +89,15 @@ pub fn ask_to_reset() { @phase = :asking }
 
 pub fn keep_week() { @phase = :paused }
 
-pub fn reset() { start_afresh(@pace) }
+pub fn reset() {
+  start_afresh(@pace)
+  saved_game.erase()
+}
 
 fn start_afresh(chosen: Pace) {
   @week = @linked_week.map(number => Week(number))
   @belt = new_belt(chosen)
   @phase = :ready
-  saved_game.erase()
 }
 
 pub fn next_day() {
@@ -124,13 +126,15 @@ pub fn go_to_new_week() {
   router.push("?week={number}")
 }
 
-// The address names a week or an order. The tab's game goes on if it's of that, and is dropped if
-// not.
+// The address names a week or an order. The tab's game goes on if it's of that. If not, an order's
+// game is dropped, but a week stays saved until another belt starts and is saved in its place.
 task follow_address {
   restart on @linked_week, @order_number
 
   is_resumed = if @linked_week is none { resume_order() } else { resume_week() }
-  if not is_resumed { start_afresh(@linked_pace else @pace) }
+  if is_resumed { return }
+  start_afresh(@linked_pace else @pace)
+  saved_game.erase_order()
 }
 
 // Back can bring a page out of the browser's cache just as it was left, though the tab's game has

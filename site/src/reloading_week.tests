@@ -84,20 +84,21 @@ test "a link to the same week keeps it, whatever pace or order it names" {
   expect air_left(tab) == "163" and tab.is_visible("The pace is Weekday all week.")
 }
 
-test "going to another week or an order drops the week for good" {
+test "going to another week or an order keeps the week, in the morning or at its ending" {
   away = each("/?week=2", "/?order=2", "/?order=1", "/", "by the link")
 
-  // The link only shows at an ending, once there's a week to drop.
+  // The link only shows at an ending, once there's a week to keep.
   tab = if away == "by the link" {
     open_after_days(4, box_sizes: careless)
   } else {
     open_after_days(1)
   }
 
+  shown = tab.screen()
   if away == "by the link" { tab.click("Today's order") } else { tab.visit(away) }
   expect tab.is_visible("Start the belt") and tab.count(css(".segmented")) == 1
   if each(false, true) { tab.back() } else { tab.visit("/?week=1") }
-  expect is_fresh_monday(tab)
+  expect tab.screen() == shown
 }
 
 test "an order's game isn't taken for Monday's, and going to a week drops it" {

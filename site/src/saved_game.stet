@@ -114,6 +114,12 @@ pub fn store<Saved: Json>(saved: Saved) {
 
 pub fn erase() { _ = Storage.set(:session, storage_key, none) }
 
+// A week is left as it is.
+pub fn erase_order() {
+  text = Storage.get(:session, storage_key) else return
+  if json.try_decode<SavedGame>(text) is not none { erase() }
+}
+
 // It's none if the tab has no game of that kind.
 pub fn load<Saved: Json + Owned>() -> Saved? {
   text = try Storage.get(:session, storage_key)
