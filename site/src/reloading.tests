@@ -234,6 +234,22 @@ test "after midnight, an unfinished game comes back under its number, until it's
   expect order_line(tab) == "Today's order" and is_at_start(tab)
 }
 
+test "so does one that was begun by the link to today's order, in a page left open overnight" {
+  tab = open_order_one()
+  tab.visit("/")
+  wait(24h)
+  tab.click("Today's order")
+  tab.set_frame_rate(10)
+  tab.click("Start the belt")
+  seal_boxes(tab, [2])
+  tab.click("Pause")
+  shipped = tally(tab)
+  wait(24h)
+  tab.visit("/")
+  expect order_line(tab) == "Order 20270302" and tab.is_visible("Tea break")
+  expect tally(tab) == shipped and shipped[1..] == ["1", "34"]
+}
+
 test "a finished daily game comes back until midnight, and then gives way, but keeps its score" {
   tab = start_on_march_first("/")
   seal_boxes(tab, careless)
