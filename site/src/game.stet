@@ -23,9 +23,12 @@ live linked_number = orders.read_number(router.query("order") else "")
 live linked_week = read_week_number(router.query("week") else "")
 live linked_pace = Pace.from_name(router.query("pace") else "")
 
-// This stays as it was when the page loaded, so that midnight takes nobody's game away.
-var default_number = unfinished_daily_order() else @todays_number
+// This doesn't follow the date, so that midnight takes nobody's game away.
+var default_number = @todays_number
 pub live order_number = @linked_number else @default_number
+
+// An unfinished game of this kind comes back at the address with no number, on any day.
+var is_daily = false
 
 live usual_pace = storage.slot("pace", Pace.weekday)
 live saved_records = storage.slot("records", Records {})
@@ -56,6 +59,11 @@ fn new_belt(chosen: Pace) -> Belt {
 }
 
 pub fn start() {
+  // This asks the clock, since todays_number can be a minute behind.
+  if @phase == :ready {
+    @is_daily = @order_number == @default_number or @order_number == number_for_today()
+  }
+
   @phase = :playing
   sound.wake()
   save()
@@ -131,6 +139,7 @@ pub fn go_to_new_week() {
 task follow_address {
   restart on @linked_week, @order_number
 
+  @default_number = unfinished_daily_order() else @default_number
   is_resumed = if @linked_week is none { resume_order() } else { resume_week() }
   if is_resumed { return }
   start_afresh(@linked_pace else @pace)
@@ -149,6 +158,7 @@ fn resume_order() -> Bool {
   if saved.order != @order_number { return false }
   @belt = saved.belt() else return false
   @week = none
+  @is_daily = saved.is_daily or saved.order == @default_number
   @phase = phase_on_return()
   true
 }
@@ -167,7 +177,7 @@ fn phase_on_return() -> Phase {
   if @shift.is_over() { :delivered } else { :paused }
 }
 
-// A reload after midnight takes nobody's game away either, unless it's over.
+// Coming back after midnight takes nobody's game away either, unless it's over.
 fn unfinished_daily_order() -> OrderNumber? {
   if @linked_week is not none { return none }
   saved = try saved_game.load<SavedGame>()
@@ -196,7 +206,7 @@ fn save() {
   if @week is some(week) {
     saved_game.store(SavedWeek(week, @phase == :ready, @belt))
   } else {
-    saved_game.store(SavedGame(@order_number, @order_number == @default_number, @belt))
+    saved_game.store(SavedGame(@order_number, @is_daily, @belt))
   }
 }
 
