@@ -1,0 +1,39 @@
+// While the belt runs, no notice is in the player's way.
+import test_tabs { BoundingBox, BrowserTab, css }
+
+import ../playing { hurry_in, on_bench, open_order_one }
+
+with test_tabs
+
+const not_saved = "Your changes couldn't be saved on this device."
+
+// Stet's own notices, and the toasts.
+fn notices_showing(tab: BrowserTab) -> List<BoundingBox> {
+  notices = css("#notices, .toast")
+  if tab.is_visible(notices) { tab.bounding_boxes(notices) } else { [] }
+}
+
+fn is_covered(tab: BrowserTab, selector: Str) -> Bool {
+  parts = tab.bounding_boxes(css(selector))
+  notices_showing(tab).any(notice => parts.any(part => part.overlaps(notice)))
+}
+
+const in_play = ".bench, .conveyor, .controls button, header button"
+
+test "if the browser won't save, a phone's buttons can still be tapped" {
+  set_time_limit(120s)
+  (width, height) = each((390, 664), (375, 553))
+  tab = open_order_one()
+  tab.resize(width, height)
+  tab.set_frame_rate(10)
+  tab.set_storage_full(true)
+  tab.tap("Training")
+  expect tab.has_text(css("#notices"), not_saved) and not is_covered(tab, ".controls button")
+  tab.tap("Start the belt")
+  hurry_in(tab, 5)
+  expect on_bench(tab) == "Hatbox · 2 air" and not is_covered(tab, in_play)
+  red = tab.bounding_box("Seal the box")
+  tab.finger_down("Seal the box", red.width / 2.0, red.height / 2.0 + 15.0)
+  tab.finger_up()
+  expect tab.texts(css(".tally dd"))[..2] == ["2", "1"]
+}
