@@ -2,17 +2,9 @@
 import test_tabs { BrowserTab, css }
 
 import ../playing { careless, flawless_week, hurry_in, let_in, open_after_days, play }
-import ./measuring { start_without_motion }
+import ./measuring { start_without_motion, windows }
 
 with test_tabs
-
-// From the smallest phone, less the browser's bars, to a desktop. Some are just either side of a
-// width at which the layout changes.
-fn windows() -> List<(Int, Int)> {
-  [320, 360, 412, 480, 568, 640, 641, 740, 900, 901, 1280]
-    .flat_map(width => [280, 360, 450, 500, 560, 640, 800, 920].map(height => (width, height)))
-    .filter(((width, height)) => max(width, height) >= 480)
-}
 
 const all_in_play = ".rack li, .remark, .packing .walls, .conveyor, .big, .take-out"
 

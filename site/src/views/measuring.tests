@@ -53,3 +53,11 @@ pub fn in_squares(tab: BrowserTab, target: Str, attribute: Str) -> Int {
   length = tab.attribute(target, attribute)?.to_int() else panic("it has no {attribute}")
   length / square
 }
+
+// From the smallest phone, less the browser's bars, to a desktop. Some are just either side of a
+// width at which the layout changes.
+pub fn windows() -> List<(Int, Int)> {
+  [320, 360, 412, 480, 568, 640, 641, 740, 900, 901, 1280]
+    .flat_map(width => [280, 360, 450, 500, 560, 640, 800, 920].map(height => (width, height)))
+    .filter(((width, height)) => max(width, height) >= 480)
+}

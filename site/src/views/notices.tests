@@ -1,7 +1,8 @@
 // While the belt runs, no notice is in the player's way.
-import test_tabs { BoundingBox, BrowserTab, css }
+import test_tabs { BoundingBox, BrowserTab, css, wait }
 
-import ../playing { hurry_in, on_bench, open_order_one }
+import ../playing { careless, hurry_in, on_bench, open_after_days, open_order_one }
+import ./measuring { windows }
 
 with test_tabs
 
@@ -36,4 +37,42 @@ test "if the browser won't save, a phone's buttons can still be tapped" {
   tab.finger_down("Seal the box", red.width / 2.0, red.height / 2.0 + 15.0)
   tab.finger_up()
   expect tab.texts(css(".tally dd"))[..2] == ["2", "1"]
+}
+
+type Cause = pace_not_saved | sound_not_saved_in_play | result_just_copied
+
+fn run_belt_with_notice(cause: Cause) -> BrowserTab {
+  if cause == :result_just_copied {
+    tab = open_after_days(0, box_sizes: careless)
+    wait(2s)
+    tab.click("Copy result")
+    tab.click("Try the week again")
+    tab.press("space")
+    return tab
+  }
+
+  tab = open_order_one()
+  tab.set_storage_full(true)
+  if cause == :pace_not_saved { tab.click("Training") }
+  tab.press("space")
+  if cause == :sound_not_saved_in_play { tab.click("Turn the sound on") }
+  tab
+}
+
+test "no notice covers the bench, the belt or a button in any window, and a pause shows it" {
+  set_time_limit(120s)
+  tab = run_belt_with_notice(each(Cause.all))
+  expect tab.is_visible("Seal the box")
+  var covered = List<(Int, Int)>()
+  for (width, height) in windows() {
+    tab.resize(width, height)
+    if is_covered(tab, in_play) { covered.push((width, height)) }
+  }
+
+  expect covered == []
+  tab.press("p")
+  expect notices_showing(tab).size == 1
+  tab.press("p")
+  tab.resize(375, 553)
+  expect not is_covered(tab, in_play)
 }
