@@ -17,8 +17,14 @@
 
 html, body, main { background: #f7eddb; }
 
-.segmented, button:not(.primary, [role="tab"], .segmented *, .toast *) { background: #ead9b9; }
-button:not(.primary, [role="tab"], .segmented *, .toast *):hover { background: #e0caa1; }
+.segmented, button:not(.primary, [role="tab"], .segmented *, .toast *, :where(#notices) *) { background: #ead9b9; }
+button:not(.primary, [role="tab"], .segmented *, .toast *, :where(#notices) *):hover { background: #e0caa1; }
+
+/* At the foot of a short window, Stet's notices would hide "Start the belt". */
+#notices { inset-block: 3.75rem auto; }
+
+/* A small phone has no room for a notice beside the game, so it waits until the belt stops. */
+main.running ~ #notices, main.running .toasts { display: none; }
 
 main {
   display: grid;

@@ -22,6 +22,7 @@ with Speaker = WebAudio {}
 view Page() {
   <main
     class="light"
+    class.running={game.phase == :playing}
     on.keydown={keys.press(event)}
     on.pointerdown={presses.begin(event)}
     on.pointerup={presses.end(event)}
