@@ -4,6 +4,7 @@ import ./belt { Belt }
 import ./game
 import ./keys
 import ./presses
+import ./saved_game
 import ./sound { SoundButton, Speaker, WebAudio }
 import ./views/delivery { Delivery }
 import ./views/tally { Tally }
@@ -16,6 +17,13 @@ claim never uses Belt.advance except [game.run_until_over]
 // Every press that seals goes through the function that claims to save it.
 claim never uses Belt.seal except [game.seal]
 claim never uses Belt.take_out except [game.take_out]
+
+// Only starting again, or a save that fails, erases a week.
+claim never uses saved_game.erase except [
+  game.reset,
+  saved_game.store,
+  saved_game.erase_unless_week,
+]
 
 with Speaker = WebAudio {}
 

@@ -143,7 +143,7 @@ task follow_address {
   is_resumed = if @linked_week is none { resume_order() } else { resume_week() }
   if is_resumed { return }
   start_afresh(@linked_pace else @pace)
-  saved_game.erase_order()
+  saved_game.erase_unless_week()
 }
 
 // Back can bring a page out of the browser's cache just as it was left, though the tab's game has

@@ -114,10 +114,15 @@ pub fn store<Saved: Json>(saved: Saved) {
 
 pub fn erase() { _ = Storage.set(:session, storage_key, none) }
 
-// A week is left as it is.
-pub fn erase_order() {
+pub fn erase_unless_week() {
+  claim before erase() {
+    any Storage.get(_, _) returned found {
+      found is some(text) and json.try_decode<SavedWeek>(text) is none
+    }
+  }
+
   text = Storage.get(:session, storage_key) else return
-  if json.try_decode<SavedGame>(text) is not none { erase() }
+  if json.try_decode<SavedWeek>(text) is none { erase() }
 }
 
 // It's none if the tab has no game of that kind.
