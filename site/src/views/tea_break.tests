@@ -114,3 +114,13 @@ test "each asking of the question has a first second of its own" {
   tab.press_in("Throw it away", "enter")
   expect tab.is_visible(question)
 }
+
+test "a press that's ignored leaves the focus alone, so that Space then does no harm" {
+  set_time_limit(120s)
+  (screen, button) = each((Screen.order_pause, "Start over"), (:week_question, "Throw it away"))
+  tab = bring_up(screen)
+  press_for(tab, button, each(Means.mouse, :finger), 0s)
+  wait(2s)
+  tab.press("space")
+  expect boxes_kept(tab) == "2"
+}
