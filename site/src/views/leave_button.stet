@@ -11,8 +11,10 @@ pub view LeaveButton(children: view(), on.press, ...button) {
 
   fn is_too_soon(time: F64) -> Bool { time < (@shown_at else return true) + late_press_ms }
 
-  // Space clicks as it's let go, so it has to be stopped as it goes down, and as it repeats.
+  // Space clicks as it's let go, so it has to be stopped as it goes down, and as it repeats. An
+  // early pointer mustn't bring the focus here, where the next Space would press the button.
   <button
+    on.pointerdown={if is_too_soon(event.time_stamp) { event.prevent_default() }}
     on.keydown={
       if event.key == " " and (event.repeat or is_too_soon(event.time_stamp)) {
         event.prevent_default()
