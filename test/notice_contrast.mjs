@@ -2,13 +2,14 @@
 // Every notice, and its button, has a contrast of at least 4.5 to 1. A page test can't read a
 // color, so this drives the built site in Chromium.
 import { spawn, spawnSync } from "node:child_process";
+import { once } from "node:events";
 import { existsSync, mkdtempSync, readFileSync, rmSync, writeFileSync } from "node:fs";
 import { createServer } from "node:http";
 import { tmpdir } from "node:os";
 import { extname, join } from "node:path";
 import { setTimeout as sleep } from "node:timers/promises";
 
-const { SITE, PORT, SKIP_FILE, CHROME_PATH } = process.env;
+const { SITE, SKIP_FILE, CHROME_PATH } = process.env;
 const leastContrast = 4.5;
 
 const refuseToSave = `Storage.prototype.setItem = () => { throw new Error("refused") }`;
@@ -80,7 +81,8 @@ const server = createServer((request, response) => {
   if (!existsSync(file)) return response.writeHead(404).end();
   response.writeHead(200, { "content-type": types[extname(file)] ?? "text/plain" });
   response.end(readFileSync(file));
-}).listen(PORT, "127.0.0.1");
+}).listen(0, "127.0.0.1");
+await once(server, "listening");
 
 const profile = mkdtempSync(join(tmpdir(), "notice-contrast-"));
 const browser = spawn(
@@ -125,7 +127,7 @@ async function check(scheme, words, setup, buttons) {
   await send("Emulation.setEmulatedMedia", { features }, tab);
   await send("Page.enable", {}, tab);
   await send("Page.addScriptToEvaluateOnNewDocument", { source: setup }, tab);
-  await send("Page.navigate", { url: `http://127.0.0.1:${PORT}/?order=1` }, tab);
+  await send("Page.navigate", { url: `http://127.0.0.1:${server.address().port}/?order=1` }, tab);
   for (const label of buttons) await ask(tab, press, label);
 
   const button = await ask(tab, findButton, words);
