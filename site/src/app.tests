@@ -1,6 +1,7 @@
 import test_tabs { css, open_tab, wait }
 
-import ./playing { coming_up, let_in, on_bench, open_order_one, start_order_one }
+import ./test_helpers/playing { let_in, open_order_one, start_order_one }
+import ./test_helpers/reading { coming_up, on_bench }
 
 with test_tabs
 

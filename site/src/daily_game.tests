@@ -1,7 +1,8 @@
 // Which unfinished games come back at the address with no number, on a later day.
 import test_tabs { BrowserTab, css, wait }
 
-import ./playing { open_order_one, order_line, seal_boxes }
+import ./test_helpers/playing { open_order_one, seal_boxes }
+import ./test_helpers/reading { order_line }
 
 with test_tabs
 

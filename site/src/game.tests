@@ -1,6 +1,7 @@
 import test_tabs { BrowserTab, css, open_blank_tab, open_tab, wait }
 
-import ./playing { careless, coming_up, let_in, on_bench, open_order_one, play, start_order_one }
+import ./test_helpers/playing { careless, let_in, open_order_one, play, start_order_one }
+import ./test_helpers/reading { coming_up, on_bench }
 
 with test_tabs
 

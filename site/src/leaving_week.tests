@@ -2,10 +2,11 @@
 import random
 import test_tabs { BrowserTab, css, wait }
 
-import ./playing {
-  air_left, flawless_week, hurry_in, is_fresh_monday, is_paused_on_friday, on_bench,
-  open_after_days, open_friday, open_week_one, order_line, play, seal_boxes,
+import ./test_helpers/playing { flawless_week, hurry_in, open_week_one, play, seal_boxes }
+import ./test_helpers/reading {
+  air_left, is_fresh_monday, is_paused_on_friday, on_bench, order_line,
 }
+import ./test_helpers/saves { open_after_days, open_friday }
 
 with test_tabs
 

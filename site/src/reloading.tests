@@ -1,10 +1,11 @@
 // A game outlasts a reload of its own tab.
 import test_tabs { BrowserTab, css, open_tab, wait }
 
-import ./playing {
-  careless, flawless, hurry_in, let_in, on_bench, open_order_one, order_line, play, seal_boxes,
-  start_order_one, start_over,
+import ./test_helpers/playing {
+  careless, flawless, hurry_in, let_in, open_order_one, play, seal_boxes, start_order_one,
+  start_over,
 }
+import ./test_helpers/reading { on_bench, order_line }
 
 with test_tabs
 

@@ -2,11 +2,14 @@
 import test_tabs { BrowserTab, css, open_tab, wait }
 
 import ./belt { Pace }
-import ./playing {
-  air_left, careless, chosen_pace, flawless, flawless_week, hurry_in, is_fresh_monday, just_enough,
-  on_bench, one_too_many, open_after_days, open_week_one, order_line, saved_week, seal_boxes,
-  start_order_one, start_over, time_card, work_day,
+import ./test_helpers/playing {
+  careless, flawless, flawless_week, hurry_in, just_enough, one_too_many, open_week_one, seal_boxes,
+  start_order_one, start_over, work_day,
 }
+import ./test_helpers/reading {
+  air_left, chosen_pace, is_fresh_monday, on_bench, order_line, time_card,
+}
+import ./test_helpers/saves { open_after_days, saved_week }
 
 with test_tabs
 

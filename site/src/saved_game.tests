@@ -1,4 +1,4 @@
-import ./playing { flawless }
+import ./test_helpers/playing { flawless }
 
 // Order 1 and Monday of week 1, as they were saved before anything could be taken out.
 const old_game = `{"order":1,"is_daily":false,"pace":"weekday","box_sizes":[],"on_bench":6}`

@@ -1,10 +1,11 @@
 import test_tabs { css, open_tab, wait }
 
 import ./belt { Pace }
-import ./playing {
-  careless, chosen_pace, flawless_week, open_after_days, open_order_one, open_week_one, order_line,
-  play, start_over, work_day,
+import ./test_helpers/playing {
+  careless, flawless_week, open_order_one, open_week_one, play, start_over, work_day,
 }
+import ./test_helpers/reading { chosen_pace, order_line }
+import ./test_helpers/saves { open_after_days }
 
 with test_tabs
 

@@ -1,6 +1,7 @@
 import test_tabs { BrowserTab, css, open_tab, wait }
 
-import ./playing { let_in, on_bench, open_order_one, start_order_one }
+import ./test_helpers/playing { let_in, open_order_one, start_order_one }
+import ./test_helpers/reading { on_bench }
 
 with test_tabs
 

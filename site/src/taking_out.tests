@@ -1,10 +1,12 @@
 // "Take it out" on the page: once in an order, and once on each day of a week.
 import test_tabs { BrowserTab, css, wait }
 
-import ./playing {
-  air_left, flawless, hurry_in, let_in, on_bench, open_after_days, open_order_one, open_week_one,
-  order_line, play, seal_boxes, start_order_one, start_over, time_card,
+import ./test_helpers/playing {
+  flawless, hurry_in, let_in, open_order_one, open_week_one, play, seal_boxes, start_order_one,
+  start_over,
 }
+import ./test_helpers/reading { air_left, on_bench, order_line, time_card }
+import ./test_helpers/saves { open_after_days }
 
 with test_tabs
 

@@ -1,5 +1,5 @@
 import ./hindsight { best_parcels }
-import ./playing { careless, flawless, flawless_week, just_enough, one_too_many }
+import ./test_helpers/playing { careless, flawless, flawless_week, just_enough, one_too_many }
 
 fn played(week: Week, box_sizes: [Int]) -> Shift {
   var shift = week.new_shift()

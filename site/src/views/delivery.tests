@@ -1,6 +1,7 @@
 import test_tabs { css, open_tab, wait }
 
-import ../playing { careless, coming_up, flawless, let_in, play, start_order_one }
+import ../test_helpers/playing { careless, flawless, let_in, play, start_order_one }
+import ../test_helpers/reading { coming_up }
 
 with test_tabs
 

@@ -1,7 +1,8 @@
 // The second half of a double press on "Back to work" does nothing, and any other press counts.
 import test_tabs { BrowserTab, css, wait }
 
-import ../playing { hurry_in, on_bench, open_order_one, start_order_one }
+import ../test_helpers/playing { hurry_in, open_order_one, start_order_one }
+import ../test_helpers/reading { on_bench }
 
 with test_tabs
 

@@ -1,6 +1,7 @@
 import test_tabs { css }
 
-import ../playing { careless, flawless, flawless_week, one_too_many, open_after_days }
+import ../test_helpers/playing { careless, flawless, flawless_week, one_too_many }
+import ../test_helpers/saves { open_after_days }
 
 with test_tabs
 

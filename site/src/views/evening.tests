@@ -1,9 +1,10 @@
 import test_tabs { css, open_tab, wait }
 
-import ../playing {
-  air_left, careless, flawless_week, just_enough, one_too_many, open_after_days, open_week_one,
-  order_line, time_card, work_day, work_flawless_days,
+import ../test_helpers/playing {
+  careless, flawless_week, just_enough, one_too_many, open_week_one, work_day, work_flawless_days,
 }
+import ../test_helpers/reading { air_left, order_line, time_card }
+import ../test_helpers/saves { open_after_days }
 
 with test_tabs
 

@@ -1,8 +1,9 @@
 // What a player needs to see at once fits in the window, whatever its shape.
 import test_tabs { BrowserTab, css }
 
-import ../playing { careless, flawless_week, hurry_in, let_in, open_after_days, play }
-import ./measuring { start_without_motion, windows }
+import ../test_helpers/measuring { start_without_motion, windows }
+import ../test_helpers/playing { careless, flawless_week, hurry_in, let_in, play }
+import ../test_helpers/saves { open_after_days }
 
 with test_tabs
 

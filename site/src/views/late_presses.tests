@@ -1,10 +1,13 @@
 // A press that was meant for the red button never throws the pile away.
 import test_tabs { BrowserTab, becomes_true, css, wait }
 
-import ../playing {
-  Means, press_for, air_left, flawless, hurry_in, just_enough, one_too_many, open_after_days,
-  open_order_one, open_week_one, order_line, saved_week, seal_boxes, start_order_one,
+import ../test_helpers/playing {
+  flawless, hurry_in, just_enough, one_too_many, open_order_one, open_week_one, seal_boxes,
+  start_order_one,
 }
+import ../test_helpers/pressing { Means, press_for }
+import ../test_helpers/reading { air_left, order_line }
+import ../test_helpers/saves { open_after_days, saved_week }
 
 with test_tabs
 

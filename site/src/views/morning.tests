@@ -1,10 +1,12 @@
 // A week's mornings, and its days on the belt.
 import test_tabs { css, open_tab, wait }
 
-import ../playing {
-  air_left, careless, chosen_pace, coming_up, flawless_week, hurry_in, let_in, on_bench,
-  open_after_days, open_week_one, order_line, play, start_over, work_day, work_flawless_days,
+import ../test_helpers/playing {
+  careless, flawless_week, hurry_in, let_in, open_week_one, play, start_over, work_day,
+  work_flawless_days,
 }
+import ../test_helpers/reading { air_left, chosen_pace, coming_up, on_bench, order_line }
+import ../test_helpers/saves { open_after_days }
 
 with test_tabs
 

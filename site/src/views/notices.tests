@@ -1,8 +1,10 @@
 // While the belt runs, no notice is in the player's way.
 import test_tabs { BoundingBox, BrowserTab, css, wait }
 
-import ../playing { careless, hurry_in, on_bench, open_after_days, open_order_one }
-import ./measuring { windows }
+import ../test_helpers/measuring { windows }
+import ../test_helpers/playing { careless, hurry_in, open_order_one }
+import ../test_helpers/reading { on_bench }
+import ../test_helpers/saves { open_after_days }
 
 with test_tabs
 

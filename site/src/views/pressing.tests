@@ -1,7 +1,8 @@
 // However a press is made, it counts once, at the moment when it goes down.
 import test_tabs { BrowserTab, css, wait }
 
-import ../playing { hurry_in, let_in, on_bench, start_order_one }
+import ../test_helpers/playing { hurry_in, let_in, start_order_one }
+import ../test_helpers/reading { on_bench }
 
 with test_tabs
 

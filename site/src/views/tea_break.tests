@@ -1,10 +1,10 @@
 // One slip in a pause never throws a game away.
 import test_tabs { BrowserTab, css, wait }
 
-import ../playing {
-  Means, air_left, is_fresh_monday, is_paused_on_friday, let_in, open_friday, press_for, seal_boxes,
-  start_order_one,
-}
+import ../test_helpers/playing { let_in, seal_boxes, start_order_one }
+import ../test_helpers/pressing { Means, press_for }
+import ../test_helpers/reading { air_left, is_fresh_monday, is_paused_on_friday }
+import ../test_helpers/saves { open_friday }
 
 with test_tabs
 

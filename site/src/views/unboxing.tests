@@ -3,8 +3,8 @@ import test_tabs { BrowserTab, css, wait }
 
 import ../hindsight { best_parcels }
 import ../orders
-import ../playing { careless, let_in, play }
-import ./measuring { DrawnBox, drawn_box, start_without_motion }
+import ../test_helpers/measuring { DrawnBox, drawn_box, start_without_motion }
+import ../test_helpers/playing { careless, let_in, play }
 
 with test_tabs
 

@@ -3,8 +3,9 @@ import test_tabs { BoundingBox, css, wait }
 
 import ../hindsight { best_parcels }
 import ../orders
-import ../playing { careless, coming_up, flawless, let_in, play, start_order_one }
-import ./measuring { drawn_box, in_squares, start_without_motion }
+import ../test_helpers/measuring { drawn_box, in_squares, start_without_motion }
+import ../test_helpers/playing { careless, flawless, let_in, play, start_order_one }
+import ../test_helpers/reading { coming_up }
 
 with test_tabs
 

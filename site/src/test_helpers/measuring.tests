@@ -1,8 +1,8 @@
 // Reads boxes back from what Chromium really draws.
 import test_tabs { BrowserTab, css }
 
-import ../playing { start_order_one }
-import ./goods_art { square }
+import ../views/goods_art { square }
+import ./playing { start_order_one }
 
 // `rows` is the carton, a row at a time from the top. Each square has the place in `goods` of the
 // one that's drawn over it, counted from 1, or a dot if it's empty.
