@@ -1,7 +1,7 @@
 import test_tabs { css, open_tab, wait }
 
 import ./test_helpers/playing { let_in, open_order_one, start_order_one }
-import ./test_helpers/reading { coming_up, on_bench }
+import ./test_helpers/reading { Counts, coming_up, on_bench, tally }
 
 with test_tabs
 
@@ -48,19 +48,6 @@ test "a click on the bench seals too" {
   expect tab.texts(css(".cost")) == ["Perfect!"]
 }
 
-test "the tally counts what's sealed, and leaves out the open box" {
-  tab = start_order_one()
-  expect tab.texts(css(".tally dd")) == ["0", "0", "36", "1.0×"]
-  let_in(tab, 1)
-  tab.click("Seal the box")
-  let_in(tab, 1)
-  tab.double_click("Seal the box")
-  let_in(tab, 3)
-  expect tab.texts(css(".tally dd")) == ["5", "2", "31", "1.1×"]
-  expect tab.texts(css(".rack [aria-current=true]")) == ["Hatbox 5×5"]
-  expect tab.texts(css(".slip")) == ["3 of 8 items"]
-}
-
 test "the packer's face follows the fit" {
   tab = start_order_one()
   let_in(tab, 1)
@@ -77,7 +64,7 @@ test "the packer warns that the slip is full, and then seals the box that he sho
   expect tab.is_visible("The slip's full. I'll have to seal it.")
   expect on_bench(tab) == "Behemoth · 48 air"
   let_in(tab, 1)
-  expect tab.texts(css(".tally dd"))[..2] == ["48", "1"]
+  expect tally(tab) == Counts { air_shipped: 48, boxes: 1, to_come: 27 }
   expect on_bench(tab) == "Plank · 9 air"
 }
 
@@ -141,5 +128,5 @@ test "a click that begins just before the television arrives keeps it out" {
   tab.pointer_down()
   wait(200ms)
   tab.pointer_up()
-  expect tab.texts(css(".tally dd"))[..3] == ["2", "1", "30"]
+  expect tally(tab) == Counts { air_shipped: 2, boxes: 1, to_come: 30 }
 }

@@ -1,8 +1,8 @@
 // Which unfinished games come back at the address with no number, on a later day.
-import test_tabs { BrowserTab, css, wait }
+import test_tabs { BrowserTab, wait }
 
 import ./test_helpers/playing { open_order_one, seal_boxes }
-import ./test_helpers/reading { order_line }
+import ./test_helpers/reading { order_line, tally }
 
 with test_tabs
 
@@ -24,7 +24,8 @@ fn ship_a_box(tab: BrowserTab) {
 // The order whose game is paused, with its boxes and items to come, or none at a start screen.
 fn paused_game(tab: BrowserTab) -> Text? {
   if not tab.is_visible("Tea break") { return none }
-  "{order_line(tab)}: {tab.texts(css(".tally dd"))[1..3].join(", ")}"
+  counts = tally(tab)
+  "{order_line(tab)}: {counts.boxes} shipped, {counts.to_come} to come"
 }
 
 type Way = new_load | link | link_and_back | link_opened_early | before_the_page_knows_the_date
@@ -59,7 +60,7 @@ test "a game that was begun on its own day comes back, however it was reached an
   if each(false, true) { tab.reload() }
   ship_a_box(tab)
   tab.visit("/")
-  expect paused_game(tab) == "Order 20270302: 2, 32"
+  expect paused_game(tab) == "Order 20270302: 2 shipped, 32 to come"
 }
 
 test "it comes back when Back leads to that address, too" {
@@ -71,16 +72,16 @@ test "it comes back when Back leads to that address, too" {
   (later, title) = each((0s, "Today's order"), (24h, "Order 20270302"))
   wait(later)
   tab.back()
-  expect tab.address() == "/" and paused_game(tab) == "{title}: 1, 34"
+  expect tab.address() == "/" and paused_game(tab) == "{title}: 1 shipped, 34 to come"
   tab.reload()
-  expect paused_game(tab) == "{title}: 1, 34"
+  expect paused_game(tab) == "{title}: 1 shipped, 34 to come"
 }
 
 test "on another day, a game comes back just if its page had opened with that order as today's" {
   set_time_limit(120s)
   (address, expected) = each(
-    ("/", some("Order 20270301: 2, 32")),
-    ("/?order=20270301", some("Order 20270301: 2, 32")),
+    ("/", some("Order 20270301: 2 shipped, 32 to come")),
+    ("/?order=20270301", some("Order 20270301: 2 shipped, 32 to come")),
     ("/?order=20270228", none),
     ("/?order=20270303", none),
     ("/?order=1", none),

@@ -1,7 +1,7 @@
 import test_tabs { BrowserTab, css, open_blank_tab, open_tab, wait }
 
 import ./test_helpers/playing { careless, let_in, open_order_one, play, start_order_one }
-import ./test_helpers/reading { coming_up, on_bench }
+import ./test_helpers/reading { Counts, coming_up, on_bench, tally }
 
 with test_tabs
 
@@ -98,7 +98,7 @@ test "a stalled browser stalls the belt, so the player still has every chance to
   expect on_bench(tab) == "Tiddler · 3 air"
   tab.press("space")
   wait(4s)
-  expect tab.texts(css(".tally dd"))[..3] == ["3", "1", "34"]
+  expect tally(tab) == Counts { air_shipped: 3, boxes: 1, to_come: 34 }
 }
 
 test "the belt keeps the same time on a slow screen and a fast one" {

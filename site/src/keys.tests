@@ -1,7 +1,7 @@
-import test_tabs { css, wait }
+import test_tabs { wait }
 
 import ./test_helpers/playing { let_in, open_order_one, start_order_one, start_over }
-import ./test_helpers/reading { on_bench }
+import ./test_helpers/reading { Counts, belt_speed, nothing_packed, on_bench, tally }
 
 with test_tabs
 
@@ -10,7 +10,7 @@ test "Space starts the belt, and then seals" {
   tab.press("space")
   let_in(tab, 1)
   tab.press("space")
-  expect tab.texts(css(".tally dd"))[..2] == ["3", "1"]
+  expect tally(tab) == Counts { air_shipped: 3, boxes: 1, to_come: 35 }
 }
 
 test "Space still seals after a click on Hurry" {
@@ -19,7 +19,7 @@ test "Space still seals after a click on Hurry" {
   wait(500ms)
   tab.press("space")
   wait(1s)
-  expect tab.texts(css(".tally dd"))[..3] == ["3", "1", "35"]
+  expect tally(tab) == Counts { air_shipped: 3, boxes: 1, to_come: 35 }
 }
 
 test "the left arrow hurries one item" {
@@ -60,7 +60,7 @@ test "starting over puts everything back on the belt" {
   tab.click("Pause")
   start_over(tab)
   wait(10s)
-  expect tab.texts(css(".tally dd")) == ["0", "0", "36", "1.0×"] and on_bench(tab) == ""
+  expect tally(tab) == nothing_packed and belt_speed(tab) == "1.0×" and on_bench(tab) == ""
 }
 
 test "holding Space down seals just once" {
@@ -70,7 +70,8 @@ test "holding Space down seals just once" {
   let_in(tab, 1)
   tab.key_repeat("space")
   tab.key_up("space")
-  expect tab.texts(css(".tally dd"))[..2] == ["3", "1"] and on_bench(tab) == "Tiddler · 2 air"
+  expect tally(tab) == Counts { air_shipped: 3, boxes: 1, to_come: 34 }
+    and on_bench(tab) == "Tiddler · 2 air"
 }
 
 test "P ends a pause too, and so does Escape" {
@@ -89,5 +90,5 @@ test "holding Enter on the button seals just once" {
   tab.key_down("enter")
   let_in(tab, 1)
   tab.key_repeat("enter")
-  expect tab.texts(css(".tally dd"))[..2] == ["3", "1"]
+  expect tally(tab) == Counts { air_shipped: 3, boxes: 1, to_come: 34 }
 }

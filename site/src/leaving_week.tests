@@ -59,7 +59,7 @@ type Step = visit(Place) | back | forward | reload | follow_link | pick_pace | w
 
 // The figures, the goods in the open box and on the belt, and whether "Take it out" is spent.
 fn standing(tab: BrowserTab) -> List<Text> {
-  tab.texts(css(".tally dd, .readout, .slip, .rider text, .take-out"))
+  tab.texts(css(".tally, .readout, .slip, .rider text, .take-out"))
 }
 
 // The week is left with its belt running, and Forward goes to another address without a new load.

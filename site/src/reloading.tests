@@ -5,15 +5,12 @@ import ./test_helpers/playing {
   careless, flawless, hurry_in, let_in, open_order_one, play, seal_boxes, start_order_one,
   start_over,
 }
-import ./test_helpers/reading { on_bench, order_line }
+import ./test_helpers/reading { Counts, nothing_packed, on_bench, order_line, tally }
 
 with test_tabs
 
-// The air and the boxes that have been shipped, and the items to come.
-fn tally(tab: BrowserTab) -> List<Text> { tab.texts(css(".tally dd"))[..3] }
-
 fn is_at_start(tab: BrowserTab) -> Bool {
-  tab.is_visible("Start the belt") and tally(tab) == ["0", "0", "36"] and on_bench(tab) == ""
+  tab.is_visible("Start the belt") and tally(tab) == nothing_packed and on_bench(tab) == ""
 }
 
 fn reload_and_resume(tab: BrowserTab) {
@@ -41,7 +38,8 @@ test "a game comes back paused, at its own pace, and in its own tab alone" {
   tab.reload()
   wait(10s)
   expect tab.is_visible("Tea break")
-  expect tally(tab) == ["2", "1", "30"] and on_bench(tab) == "Shoebox · 0 air"
+  expect tally(tab) == Counts { air_shipped: 2, boxes: 1, to_come: 30 }
+    and on_bench(tab) == "Shoebox · 0 air"
   tab.press("space")
   tab.press("space")
   play(tab, flawless[2..])
@@ -54,7 +52,7 @@ test "a seal is kept from the moment it's made, until the player starts over" {
   tab = start_order_one()
   seal_boxes(tab, [1])
   tab.reload()
-  expect tally(tab) == ["3", "1", "35"] and on_bench(tab) == ""
+  expect tally(tab) == Counts { air_shipped: 3, boxes: 1, to_come: 35 } and on_bench(tab) == ""
   start_over(tab)
   tab.reload()
   expect is_at_start(tab)
@@ -76,7 +74,7 @@ test "a game is under way before its first item, and any key that ends a pause r
   tab.press(each("space", "enter", "p", "escape"))
   let_in(tab, 1)
   tab.press(each("space", "enter"))
-  expect tally(tab) == ["3", "1", "35"]
+  expect tally(tab) == Counts { air_shipped: 3, boxes: 1, to_come: 35 }
 }
 
 test "a finished game comes back as its delivery, and nonsense in its place costs no record" {
@@ -172,7 +170,7 @@ test "a saved game that can't be read, or that no play could give, means a fresh
   saved = `{"order":1,"is_daily":false,"pace":"weekday","box_sizes":[5],"on_bench":1}`
   tab.store(:session, "game", saved)
   tab.reload()
-  expect tally(tab) == ["2", "1", "30"]
+  expect tally(tab) == Counts { air_shipped: 2, boxes: 1, to_come: 30 }
   for damaged in [
     "",
     `{}`,
@@ -196,7 +194,7 @@ test "once the browser stops saving, the game plays on, and a reload starts afre
   hurry_in(tab, 1)
   tab.set_storage_full(true)
   tab.press("space")
-  expect tally(tab) == ["5", "2", "34"]
+  expect tally(tab) == Counts { air_shipped: 5, boxes: 2, to_come: 34 }
   tab.set_storage_full(each(true, false))
   tab.reload()
   expect is_at_start(tab)
@@ -223,13 +221,13 @@ test "after midnight, an unfinished game comes back under its number, until it's
   tab = start_on_march_first(each("/", "/?order=20270301"))
   seal_boxes(tab, [1])
   tab.click("Pause")
-  shipped = tally(tab)
+  before = tally(tab)
   wait(16h)
   reload_and_resume(tab)
   tab.visit("/")
   reload_and_resume(tab)
   tab.reload()
-  expect order_line(tab) == "Order 20270301" and tally(tab) == shipped
+  expect order_line(tab) == "Order 20270301" and tally(tab) == before
   start_over(tab)
   tab.reload()
   expect order_line(tab) == "Today's order" and is_at_start(tab)
@@ -244,11 +242,11 @@ test "so does one that was begun by the link to today's order, in a page left op
   tab.click("Start the belt")
   seal_boxes(tab, [2])
   tab.click("Pause")
-  shipped = tally(tab)
+  before = tally(tab)
   wait(24h)
   tab.visit("/")
   expect order_line(tab) == "Order 20270302" and tab.is_visible("Tea break")
-  expect tally(tab) == shipped and shipped[1..] == ["1", "34"]
+  expect tally(tab) == before and before.boxes == 1 and before.to_come == 34
 }
 
 test "a finished daily game comes back until midnight, and then gives way, but keeps its score" {

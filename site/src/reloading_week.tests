@@ -7,7 +7,7 @@ import ./test_helpers/playing {
   start_order_one, start_over, work_day,
 }
 import ./test_helpers/reading {
-  air_left, chosen_pace, is_fresh_monday, on_bench, order_line, time_card,
+  Counts, air_left, chosen_pace, is_fresh_monday, on_bench, order_line, tally, time_card,
 }
 import ./test_helpers/saves { open_after_days, saved_week }
 
@@ -30,13 +30,15 @@ test "a week comes back at a delivery, in the morning and under way, until it's 
   tab.click("Start the belt")
   seal_boxes(tab, [1])
   tab.reload()
-  expect tab.is_visible("Tea break") and tab.texts(css(".tally dd"))[..4] == ["125", "4", "1", "35"]
+  expect tab.is_visible("Tea break")
+    and air_left(tab) == "125"
+    and tally(tab) == Counts { air_shipped: 4, boxes: 1, to_come: 35 }
   expect is_fresh_monday(open_tab("/?week=1"))
 
   // The second item takes just under 2 seconds on Black Friday, and over 3 at the other paces.
   tab.click("Back to work")
   wait(2200ms)
-  expect tab.texts(css(".tally dd"))[3] == "34"
+  expect tally(tab).to_come == 34
   tab.click("Pause")
   start_over(tab)
   expect is_fresh_monday(tab) and chosen_pace(tab) == "Black Friday"

@@ -1,10 +1,10 @@
-import test_tabs { css, open_tab, wait }
+import test_tabs { open_tab, wait }
 
 import ./belt { Pace }
 import ./test_helpers/playing {
   careless, flawless_week, open_order_one, open_week_one, play, start_over, work_day,
 }
-import ./test_helpers/reading { chosen_pace, order_line }
+import ./test_helpers/reading { chosen_pace, order_line, tally }
 import ./test_helpers/saves { open_after_days }
 
 with test_tabs
@@ -47,7 +47,7 @@ test "the player may pick another pace than the link's, and their game keeps it"
 
   // The first item takes 4.2 seconds in Training, and 2 on Black Friday.
   wait(4s)
-  expect tab.texts(css(".tally dd"))[2] == "36"
+  expect tally(tab).to_come == 36
   tab.click("Pause")
   start_over(tab)
   expect chosen_pace(tab) == "Training"

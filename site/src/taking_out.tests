@@ -5,13 +5,10 @@ import ./test_helpers/playing {
   flawless, hurry_in, let_in, open_order_one, open_week_one, play, seal_boxes, start_order_one,
   start_over,
 }
-import ./test_helpers/reading { air_left, on_bench, order_line, time_card }
+import ./test_helpers/reading { Counts, air_left, on_bench, order_line, tally, time_card }
 import ./test_helpers/saves { open_after_days }
 
 with test_tabs
-
-// The air and the boxes that have been shipped, and the items to come.
-fn tally(tab: BrowserTab) -> List<Text> { tab.texts(css(".tally dd:not(:has(.air-left))"))[..3] }
 
 fn last_sealed(tab: BrowserTab) -> Text {
   boxes = tab.count(css(".unboxing svg[role=img]"))
@@ -19,7 +16,9 @@ fn last_sealed(tab: BrowserTab) -> Text {
 }
 
 fn is_television_out(tab: BrowserTab) -> Bool {
-  tally(tab) == ["2", "1", "30"] and on_bench(tab) == "Shoebox · 0 air" and tab.is_disabled("Used")
+  tally(tab) == Counts { air_shipped: 2, boxes: 1, to_come: 30 }
+    and on_bench(tab) == "Shoebox · 0 air"
+    and tab.is_disabled("Used")
 }
 
 fn take_television_out(tab: BrowserTab) {
@@ -90,7 +89,7 @@ test "it does nothing and spends nothing until a Behemoth is open and the belt i
 
   // Space still seals, whichever button has the focus.
   tab.press("space")
-  expect tally(tab) == ["2", "2", "30"]
+  expect tally(tab) == Counts { air_shipped: 2, boxes: 2, to_come: 30 }
 }
 
 test "it stays spent after a reload, and trying again gives it back" {
@@ -128,7 +127,7 @@ test "pressed an item late, it keeps the items in their order" {
   tab = start_order_one()
   hurry_in(tab, 7)
   tab.press("backspace")
-  expect tally(tab) == ["2", "1", "29"] and tab.is_disabled("Used")
+  expect tally(tab) == Counts { air_shipped: 2, boxes: 1, to_come: 29 } and tab.is_disabled("Used")
   expect tab.name_of(css(".bench svg"))
     == "Hatbox with television, pair of shades and 11 squares of air"
 }
@@ -156,7 +155,8 @@ test "each day of a week has its own" {
   hurry_in(tab, 7)
   expect on_bench(tab) == "Behemoth · 59 air"
   tab.click("Take it out")
-  expect last_sealed(tab).starts_with("Hatbox with") and tally(tab) == ["0", "1", "29"]
+  expect last_sealed(tab).starts_with("Hatbox with")
+    and tally(tab) == Counts { air_shipped: 0, boxes: 1, to_come: 29 }
   expect tab.name_of(css(".bench svg")) == "Tiddler with alarm clock and 2 squares of air"
   expect air_left(tab) == "129"
 }
@@ -188,7 +188,7 @@ test "the last item can come out, and the packer seals it at the usual moment" {
   wait(300ms)
   expect tab.name_of(css(".bench svg")) == "Cube with alarm clock and 5 squares of air"
   wait(300ms)
-  expect tally(tab) == ["35", "14", "0"]
+  expect tally(tab) == Counts { air_shipped: 35, boxes: 14, to_come: 0 }
   wait(2s)
   expect time_card(tab)[4] == "Friday 36 35 171"
   expect tab.texts(css(".ending h2")) == ["Kept the job with 171 air left"]

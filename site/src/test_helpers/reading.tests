@@ -3,6 +3,33 @@ import test_tabs { BrowserTab, css }
 
 pub fn order_line(tab: BrowserTab) -> Text { tab.texts(css("hgroup p"))[0] }
 
+// The figures above the warehouse, by their labels.
+fn figures(tab: BrowserTab) -> Map<Text, Text> {
+  Map.of(tab.texts(css(".tally dt, .tally dd")).chunks(2).list(), pair => (pair[0], pair[1]))
+}
+
+fn count(shown: Map<Text, Text>, label: Str) -> Int {
+  shown.get(label)?.to_int() else panic("the tally doesn't count {label}")
+}
+
+pub data Counts { air_shipped: Int, boxes: Int, to_come: Int }
+
+pub const nothing_packed = Counts { air_shipped: 0, boxes: 0, to_come: 36 }
+
+pub fn tally(tab: BrowserTab) -> Counts {
+  shown = figures(tab)
+  Counts {
+    air_shipped: count(shown, "Air shipped"),
+    boxes: count(shown, "Boxes"),
+    to_come: count(shown, "Items to come"),
+  }
+}
+
+pub fn belt_speed(tab: BrowserTab) -> Text {
+  figures(tab).get("Belt speed") else panic("the tally has no speed")
+}
+
+// In the tally or on the time card. It's empty for a single order.
 pub fn air_left(tab: BrowserTab) -> Text { tab.texts(css("dd .air-left")).join("") }
 
 pub fn coming_up(tab: BrowserTab) -> Text {
@@ -20,12 +47,14 @@ pub fn time_card(tab: BrowserTab) -> List<Text> {
 pub fn is_fresh_monday(tab: BrowserTab) -> Bool {
   order_line(tab).starts_with("Week 1, Monday")
     and tab.is_visible("Start the belt")
-    and tab.texts(css(".tally dd"))[..4] == ["83", "0", "0", "36"]
+    and air_left(tab) == "83"
+    and tally(tab) == nothing_packed
     and on_bench(tab) == ""
 }
 
 pub fn is_paused_on_friday(tab: BrowserTab) -> Bool {
   tab.is_visible("Tea break")
     and order_line(tab) == "Week 1, Friday"
-    and tab.texts(css(".tally dd"))[..4] == ["203", "3", "2", "31"]
+    and air_left(tab) == "203"
+    and tally(tab) == Counts { air_shipped: 3, boxes: 2, to_come: 31 }
 }

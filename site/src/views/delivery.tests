@@ -1,7 +1,7 @@
 import test_tabs { css, open_tab, wait }
 
 import ../test_helpers/playing { careless, flawless, let_in, play, start_order_one }
-import ../test_helpers/reading { coming_up }
+import ../test_helpers/reading { belt_speed, coming_up, nothing_packed, tally }
 
 with test_tabs
 
@@ -17,7 +17,7 @@ test "a late press of Space leaves the result alone, and the order can be tried 
   play(tab, careless)
   tab.press("space")
   tab.click("Try it again")
-  expect tab.texts(css(".tally dd")) == ["0", "0", "36", "1.0×"]
+  expect tally(tab) == nothing_packed and belt_speed(tab) == "1.0×"
   expect tab.texts(css(".rider text")) == ["3×1", "2×2", "2×1", "5×2", "2×2"]
 }
 

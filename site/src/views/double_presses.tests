@@ -2,7 +2,7 @@
 import test_tabs { BrowserTab, css, wait }
 
 import ../test_helpers/playing { hurry_in, open_order_one, start_order_one }
-import ../test_helpers/reading { on_bench }
+import ../test_helpers/reading { Counts, on_bench, tally }
 
 with test_tabs
 
@@ -25,13 +25,14 @@ fn pause_with_behemoth(width: Int, height: Int) -> BrowserTab {
   tab
 }
 
-// The air and the boxes that have been shipped.
-fn shipped(tab: BrowserTab) -> List<Text> { tab.texts(css(".tally dd"))[..2] }
+const behemoth_open = Counts { air_shipped: 0, boxes: 0, to_come: 30 }
+const behemoth_shipped = Counts { air_shipped: 53, boxes: 1, to_come: 30 }
+const television_out = Counts { air_shipped: 2, boxes: 1, to_come: 30 }
 
 fn runs_with_behemoth(tab: BrowserTab) -> Bool {
   not tab.is_visible("Tea break")
     and on_bench(tab) == "Behemoth · 53 air"
-    and shipped(tab) == ["0", "0"]
+    and tally(tab) == behemoth_open
 }
 
 test "a double tap on Back to work leaves the Behemoth open, for the television to be taken out" {
@@ -44,7 +45,7 @@ test "a double tap on Back to work leaves the Behemoth open, for the television 
   tap_at(tab, spot)
   expect runs_with_behemoth(tab)
   tab.tap("Take it out")
-  expect shipped(tab) == ["2", "1"] and on_bench(tab) == "Shoebox · 0 air"
+  expect tally(tab) == television_out and on_bench(tab) == "Shoebox · 0 air"
 }
 
 test "so does a double click, where the button lies over the red one" {
@@ -75,7 +76,7 @@ test "after one tap, a key, a tap elsewhere or a later tap on the same spot seal
     else => tab.press("space")
   }
 
-  expect shipped(tab) == ["53", "1"]
+  expect tally(tab) == behemoth_shipped
 }
 
 type Pointer = mouse | finger
@@ -148,7 +149,7 @@ test "the second half does nothing on any control, by mouse or finger, however l
 
       // Nor has it moved the focus from the red button.
       tab.press("enter")
-      expect shipped(tab) == ["53", "1"]
+      expect tally(tab) == behemoth_shipped
     }
   }
 }
@@ -174,7 +175,7 @@ test "a press is the second half just if it's within half a second and 40 pixels
     press_at(tab, "dialog", first, pointer)
     wait(gap)
     press_at(tab, "main", Spot { x: first.x + dx, y: first.y + dy }, pointer)
-    expect shipped(tab) == if counts { ["53", "1"] } else { ["0", "0"] }
+    expect tally(tab) == if counts { behemoth_shipped } else { behemoth_open }
   }
 }
 
@@ -192,10 +193,10 @@ test "a press on another button counts at once, as does a click alone, or a tap 
   tab.tap("Back to work")
   tap_at(tab, spot)
   tab.fire_event("Take it out", "click")
-  expect shipped(tab) == ["2", "1"]
+  expect tally(tab) == television_out
 
   reload_with_behemoth(tab)
   tab.press("enter")
   tap_at(tab, spot)
-  expect shipped(tab) == ["53", "1"]
+  expect tally(tab) == behemoth_shipped
 }

@@ -5,7 +5,9 @@ import ../test_helpers/playing {
   careless, flawless_week, hurry_in, let_in, open_week_one, play, start_over, work_day,
   work_flawless_days,
 }
-import ../test_helpers/reading { air_left, chosen_pace, coming_up, on_bench, order_line }
+import ../test_helpers/reading {
+  Counts, air_left, chosen_pace, coming_up, on_bench, order_line, tally,
+}
 import ../test_helpers/saves { open_after_days }
 
 with test_tabs
@@ -54,7 +56,7 @@ test "each sealed box takes its air off, with a warning below zero, and the belt
   hurry_in(tab, 8)
   expect air_left(tab) == "−7" and tab.count(css(".overdrawn")) == 1
   let_in(tab, 1)
-  expect tab.texts(css(".tally dd"))[..4] == ["−7", "90", "2", "18"]
+  expect air_left(tab) == "−7" and tally(tab) == Counts { air_shipped: 90, boxes: 2, to_come: 18 }
 }
 
 test "the link to today's order leaves the week, and Back returns to it" {

@@ -3,7 +3,7 @@ import test_tabs { BoundingBox, BrowserTab, css, wait }
 
 import ../test_helpers/measuring { windows }
 import ../test_helpers/playing { careless, hurry_in, open_order_one }
-import ../test_helpers/reading { on_bench }
+import ../test_helpers/reading { Counts, on_bench, tally }
 import ../test_helpers/saves { open_after_days }
 
 with test_tabs
@@ -38,7 +38,7 @@ test "if the browser won't save, a phone's buttons can still be tapped" {
   red = tab.bounding_box("Seal the box")
   tab.finger_down("Seal the box", red.width / 2.0, red.height / 2.0 + 15.0)
   tab.finger_up()
-  expect tab.texts(css(".tally dd"))[..2] == ["2", "1"]
+  expect tally(tab) == Counts { air_shipped: 2, boxes: 1, to_come: 31 }
 }
 
 type Cause = pace_not_saved | sound_not_saved_in_play | result_just_copied

@@ -2,7 +2,7 @@
 import test_tabs { BrowserTab, css, wait }
 
 import ../test_helpers/playing { hurry_in, let_in, start_order_one }
-import ../test_helpers/reading { on_bench }
+import ../test_helpers/reading { Counts, on_bench, tally }
 
 with test_tabs
 
@@ -41,7 +41,7 @@ test "a press seals the box that's showing as it goes down, and no other" {
     each("Seal the box", css(".bench svg")),
     each(Means.mouse, :finger, :key("space"), :key("enter")),
   )
-  expect tab.texts(css(".tally dd"))[..3] == ["3", "1", "34"]
+  expect tally(tab) == Counts { air_shipped: 3, boxes: 1, to_come: 34 }
   expect on_bench(tab) == "Tiddler · 2 air"
 }
 
@@ -80,7 +80,7 @@ test "a counted click that no pointer made seals the box" {
   tab = start_order_one()
   let_in(tab, 1)
   tab.fire_event("Seal the box", "click")
-  expect tab.texts(css(".tally dd"))[..3] == ["3", "1", "35"]
+  expect tally(tab) == Counts { air_shipped: 3, boxes: 1, to_come: 35 }
 }
 
 test "a counted click that no pointer made hurries one item" {
@@ -147,7 +147,7 @@ test "each press ships one box, however it and the one before were made" {
   first = each(Gesture.all)
   for i, gesture in Gesture.all.flat_map(second => [first, second]) {
     seal_by(tab, gesture)
-    expect tab.texts(css(".tally dd"))[1] == "{i + 1}"
+    expect tally(tab).boxes == i + 1
     expect tab.texts(css(".slip")) == ["1 of 8 items"]
   }
 }
@@ -158,7 +158,7 @@ test "a click alone counts, straight after the press that ended a pause" {
   tab.click("Pause")
   tab.click("Back to work")
   tab.fire_event("Seal the box", "click")
-  expect tab.texts(css(".tally dd"))[..3] == ["3", "1", "35"]
+  expect tally(tab) == Counts { air_shipped: 3, boxes: 1, to_come: 35 }
 }
 
 test "a finger that's interrupted during a pause doesn't take a later click for its own" {
@@ -169,5 +169,5 @@ test "a finger that's interrupted during a pause doesn't take a later click for 
   tab.cancel_touch()
   tab.press("p")
   tab.fire_event("Seal the box", "click")
-  expect tab.texts(css(".tally dd"))[..3] == ["3", "1", "35"]
+  expect tally(tab) == Counts { air_shipped: 3, boxes: 1, to_come: 35 }
 }

@@ -3,7 +3,7 @@ import test_tabs { BrowserTab, css, wait }
 
 import ../test_helpers/playing { let_in, seal_boxes, start_order_one }
 import ../test_helpers/pressing { Means, press_for }
-import ../test_helpers/reading { air_left, is_fresh_monday, is_paused_on_friday }
+import ../test_helpers/reading { air_left, is_fresh_monday, is_paused_on_friday, tally }
 import ../test_helpers/saves { open_friday }
 
 with test_tabs
@@ -43,16 +43,10 @@ test "an order isn't started over by a tap that comes just after an unasked paus
   tab.show()
   wait(250ms)
   tab.tap("Start over")
-  expect tab.is_visible("Tea break") and tab.texts(css(".tally dd"))[0] == "2"
+  expect tab.is_visible("Tea break") and tally(tab).air_shipped == 2
   wait(2s)
   tab.tap("Start over")
   expect tab.is_visible("Start the belt")
-}
-
-// The boxes that have been shipped, as a reload finds them.
-fn boxes_kept(tab: BrowserTab) -> Text {
-  tab.reload()
-  tab.texts(css(".tally dd")).reversed()[2]
 }
 
 type Screen = order_pause | week_pause | week_question
@@ -73,7 +67,8 @@ test "no press that begins in a dialog's first second loses the game, whatever i
   for button in tab.texts(css("dialog button")) {
     wait(850ms)
     press_for(tab, button, means, 1500ms)
-    expect boxes_kept(tab) == "2"
+    tab.reload()
+    expect tally(tab).boxes == 2
     if screen == :week_question { tab.press_in("Start the week over", "enter") }
   }
 }
@@ -84,7 +79,9 @@ test "after that second, any kind of press starts an order over, or answers the 
   tab = bring_up(screen)
   wait(1150ms)
   press_for(tab, button, each(Means.all), 0s)
-  expect tab.is_visible("Start the belt") and boxes_kept(tab) == "0"
+  expect tab.is_visible("Start the belt")
+  tab.reload()
+  expect tally(tab).boxes == 0
 }
 
 test "the belt stands still during the question, and Keep it's keys go back to the pause" {
@@ -103,7 +100,7 @@ test "the belt stands still during the question, and Keep it's keys go back to t
   tab.press("p")
   let_in(tab, 1)
   tab.press("enter")
-  expect tab.texts(css(".tally dd"))[2] == "3"
+  expect tally(tab).boxes == 3
 }
 
 test "each asking of the question has a first second of its own" {
@@ -122,5 +119,6 @@ test "a press that's ignored leaves the focus alone, so that Space then does no 
   press_for(tab, button, each(Means.mouse, :finger), 0s)
   wait(2s)
   tab.press("space")
-  expect boxes_kept(tab) == "2"
+  tab.reload()
+  expect tally(tab).boxes == 2
 }
