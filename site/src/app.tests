@@ -1,6 +1,7 @@
 import test_tabs { css, open_tab, wait }
 
 import ./test_helpers/playing { let_in, open_order_one, start_order_one }
+import ./test_helpers/pressing { press }
 import ./test_helpers/reading { Counts, coming_up, on_bench, tally }
 
 with test_tabs
@@ -124,9 +125,6 @@ test "a click that begins just before the television arrives keeps it out" {
   let_in(tab, 5)
   wait(2900ms)
   expect on_bench(tab) == "Hatbox · 2 air"
-  tab.hover("Seal the box")
-  tab.pointer_down()
-  wait(200ms)
-  tab.pointer_up()
+  press(tab, "Seal the box", :mouse, held_for: 200ms)
   expect tally(tab) == Counts { air_shipped: 2, boxes: 1, to_come: 30 }
 }

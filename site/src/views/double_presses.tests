@@ -2,19 +2,15 @@
 import test_tabs { BrowserTab, css, wait }
 
 import ../test_helpers/playing { hurry_in, open_order_one, start_order_one }
+import ../test_helpers/pressing { Spot, pointers, press }
 import ../test_helpers/reading { Counts, on_bench, tally }
 
 with test_tabs
-
-// In pixels, from the window's top left corner.
-data Spot { x: F64, y: F64 }
 
 fn middle_of(tab: BrowserTab, target: Str) -> Spot {
   box = tab.bounding_box(target)
   Spot { x: box.x + box.width / 2.0, y: box.y + box.height / 2.0 }
 }
-
-fn tap_at(tab: BrowserTab, spot: Spot) { press_at(tab, "main", spot, :finger) }
 
 fn pause_with_behemoth(width: Int, height: Int) -> BrowserTab {
   tab = start_order_one()
@@ -42,7 +38,7 @@ test "a double tap on Back to work leaves the Behemoth open, for the television 
   spot = middle_of(tab, "Back to work")
   tab.tap("Back to work")
   wait(150ms)
-  tap_at(tab, spot)
+  press(tab, css("main"), :finger, at: spot)
   expect runs_with_behemoth(tab)
   tab.tap("Take it out")
   expect tally(tab) == television_out and on_bench(tab) == "Shoebox · 0 air"
@@ -72,33 +68,11 @@ test "after one tap, a key, a tap elsewhere or a later tap on the same spot seal
   wait(if next == "the same spot" { 600ms } else { 100ms })
   match next {
     "the red button" => tab.tap("Seal the box")
-    "the same spot" => tap_at(tab, spot)
+    "the same spot" => press(tab, css("main"), :finger, at: spot)
     else => tab.press("space")
   }
 
   expect tally(tab) == behemoth_shipped
-}
-
-type Pointer = mouse | finger
-
-// `layer` is the dialog while there is one, and otherwise the page.
-fn press_at(tab: BrowserTab, layer: Str, spot: Spot, pointer: Pointer, held_for: Duration = 0s) {
-  box = tab.bounding_box(css(layer))
-  (x, y) = (spot.x - box.x, spot.y - box.y)
-  match pointer {
-    :mouse => {
-      tab.point_at(css(layer), x, y)
-      tab.pointer_down()
-      wait(held_for)
-      tab.pointer_up()
-    }
-
-    :finger => {
-      tab.finger_down(css(layer), x, y)
-      wait(held_for)
-      tab.finger_up()
-    }
-  }
 }
 
 // A quick way to the same pause, in which every control has something to do.
@@ -131,7 +105,7 @@ test "the second half does nothing on any control, by mouse or finger, however l
     (".controls .before", (1200, 880), (1920, 950)),
   )
   tab = open_order_one()
-  for pointer in Pointer.all {
+  for pointer in pointers {
     for held_for in [0s, 700ms] {
       tab.resize(later_width, later_height)
       reload_with_behemoth(tab)
@@ -140,10 +114,10 @@ test "the second half does nothing on any control, by mouse or finger, however l
       first = nearest_in(tab, "Back to work", second)
       expect (second.x - first.x).hypot(second.y - first.y) < 40.0
 
-      press_at(tab, "dialog", first, pointer)
+      press(tab, css("dialog"), pointer, at: first)
       tab.resize(later_width, later_height)
       wait(150ms)
-      press_at(tab, "main", second, pointer, held_for: held_for)
+      press(tab, css("main"), pointer, at: second, held_for: held_for)
       wait(1s)
       expect runs_with_behemoth(tab)
 
@@ -156,7 +130,7 @@ test "the second half does nothing on any control, by mouse or finger, however l
 
 test "a press is the second half just if it's within half a second and 40 pixels of the first" {
   set_time_limit(120s)
-  pointer = each(Pointer.all)
+  pointer = each(pointers)
   tab = open_order_one()
   tab.resize(390, 844)
   for (gap, dx, dy, counts) in [
@@ -172,9 +146,9 @@ test "a press is the second half just if it's within half a second and 40 pixels
   ] {
     reload_with_behemoth(tab)
     first = middle_of(tab, "Back to work")
-    press_at(tab, "dialog", first, pointer)
+    press(tab, css("dialog"), pointer, at: first)
     wait(gap)
-    press_at(tab, "main", Spot { x: first.x + dx, y: first.y + dy }, pointer)
+    press(tab, css("main"), pointer, at: Spot { x: first.x + dx, y: first.y + dy })
     expect tally(tab) == if counts { behemoth_shipped } else { behemoth_open }
   }
 }
@@ -191,12 +165,12 @@ test "a press on another button counts at once, as does a click alone, or a tap 
 
   wait(1s)
   tab.tap("Back to work")
-  tap_at(tab, spot)
+  press(tab, css("main"), :finger, at: spot)
   tab.fire_event("Take it out", "click")
   expect tally(tab) == television_out
 
   reload_with_behemoth(tab)
   tab.press("enter")
-  tap_at(tab, spot)
+  press(tab, css("main"), :finger, at: spot)
   expect tally(tab) == behemoth_shipped
 }

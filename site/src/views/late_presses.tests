@@ -5,7 +5,7 @@ import ../test_helpers/playing {
   flawless, hurry_in, just_enough, one_too_many, open_order_one, open_week_one, seal_boxes,
   start_order_one,
 }
-import ../test_helpers/pressing { Means, press_for }
+import ../test_helpers/pressing { press, ways_to_press }
 import ../test_helpers/reading { air_left, order_line }
 import ../test_helpers/saves { open_after_days, saved_week }
 
@@ -43,14 +43,14 @@ fn deliver_flawlessly() -> BrowserTab {
 
 test "no press that begins in the delivery's first second dismisses it, and the next one does" {
   set_time_limit(120s)
-  (button, means) = (each("New order", "Try it again", "Work a week"), each(Means.all))
+  (button, means) = (each("New order", "Try it again", "Work a week"), each(ways_to_press))
   tab = deliver_flawlessly()
-  press_for(tab, button, means, 0s)
+  press(tab, button, means)
   expect shows_pile(tab)
   wait(850ms)
-  press_for(tab, button, means, 300ms)
+  press(tab, button, means, held_for: 300ms)
   expect shows_pile(tab)
-  press_for(tab, button, means, 0s)
+  press(tab, button, means)
   expect tab.is_visible("Start the belt")
   expect (tab.address() == "/?order=1") == (button == "Try it again")
 }
@@ -72,18 +72,18 @@ test "nor does a finger that was down before the delivery appeared" {
 
 test "the same goes for each button that leaves a week's delivery" {
   set_time_limit(120s)
-  (button, means) = (each("Next day", "New week", "Try the week again"), each(Means.all))
+  (button, means) = (each("Next day", "New week", "Try the week again"), each(ways_to_press))
   box_sizes = if button == "Next day" { just_enough } else { one_too_many }
   tab = open_after_days(0, box_sizes: box_sizes[..8])
   tab.click("Back to work")
   seal_boxes(tab, box_sizes[8..])
   expect becomes_true(2s, () => tab.is_visible("Time card"))
-  press_for(tab, button, means, 0s)
+  press(tab, button, means)
   expect tab.is_visible("Time card")
   wait(850ms)
-  press_for(tab, button, means, 300ms)
+  press(tab, button, means, held_for: 300ms)
   expect tab.is_visible("Time card")
-  press_for(tab, button, means, 0s)
+  press(tab, button, means)
   expect tab.is_visible("Start the belt")
   expect (tab.address() == "/?week=1") == (button != "New week")
   expect order_line(tab).contains("Tuesday") == (button == "Next day")
@@ -96,7 +96,7 @@ test "an early press on Next day does nothing, and a double click goes on by one
   tab.click("Start the belt")
   seal_boxes(tab, flawless)
   expect becomes_true(2s, () => shows_pile(tab))
-  press_for(tab, "Next day", :mouse, 2s)
+  press(tab, "Next day", :mouse, held_for: 2s)
   tab.reload()
   expect shows_pile(tab) and air_left(tab) == "70"
   wait(2s)

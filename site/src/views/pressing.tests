@@ -2,45 +2,19 @@
 import test_tabs { BrowserTab, css, wait }
 
 import ../test_helpers/playing { hurry_in, let_in, start_order_one }
+import ../test_helpers/pressing { Means, begin_press, end_press }
 import ../test_helpers/reading { Counts, on_bench, tally }
 
 with test_tabs
-
-type Means = mouse | finger | key(Text)
-
-// Begins a press, keeps it down while the next item arrives, and lets go.
-fn hold_through_an_arrival(tab: BrowserTab, target: Str, means: Means) {
-  match means {
-    :mouse => {
-      tab.hover(target)
-      tab.pointer_down()
-      let_in(tab, 1)
-      tab.pointer_up()
-    }
-
-    :finger => {
-      tab.finger_down(target, 20.0, 10.0)
-      let_in(tab, 1)
-      tab.finger_up()
-    }
-
-    :key(name) => {
-      tab.key_down(name)
-      let_in(tab, 1)
-      tab.key_up(name)
-    }
-  }
-}
 
 test "a press seals the box that's showing as it goes down, and no other" {
   set_time_limit(120s)
   tab = start_order_one()
   let_in(tab, 1)
-  hold_through_an_arrival(
-    tab,
-    each("Seal the box", css(".bench svg")),
-    each(Means.mouse, :finger, :key("space"), :key("enter")),
-  )
+  means = each(Means.mouse, :finger, :key("space"), :key("enter"))
+  begin_press(tab, each("Seal the box", css(".bench svg")), means)
+  let_in(tab, 1)
+  end_press(tab, means)
   expect tally(tab) == Counts { air_shipped: 3, boxes: 1, to_come: 34 }
   expect on_bench(tab) == "Tiddler · 2 air"
 }
@@ -48,7 +22,10 @@ test "a press seals the box that's showing as it goes down, and no other" {
 test "a press hurries the item that's next as it goes down, and no other" {
   tab = start_order_one()
   pressed_at = Clock.now()
-  hold_through_an_arrival(tab, "Hurry", each(Means.mouse, :finger, :key("left")))
+  means = each(Means.mouse, :finger, :key("left"))
+  begin_press(tab, "Hurry", means)
+  let_in(tab, 1)
+  end_press(tab, means)
 
   // Left alone, each of the first two items takes over three seconds.
   expect Clock.now() - pressed_at < 1s
@@ -64,7 +41,9 @@ test "\"Take it out\" counts as it goes down, so one that's too early is never s
   hurry_in(tab, arrived)
   tab.focus("Take it out")
   means = each(Means.mouse, :finger, :key("backspace"), :key("enter"))
-  hold_through_an_arrival(tab, css(".take-out"), means)
+  begin_press(tab, css(".take-out"), means)
+  let_in(tab, 1)
+  end_press(tab, means)
   expect tab.texts(css(".slip")) == [left_on_bench] and tab.is_visible(label)
 }
 
@@ -110,12 +89,8 @@ fn seal_by(tab: BrowserTab, gesture: Gesture) {
     :enter => tab.press_in(button, "enter")
     :click => tab.click(button)
     :tap => tab.tap(button)
-    :held_mouse | :mouse_slid_off | :mouse_left_page => {
-      tab.hover(button)
-      tab.pointer_down()
-    }
-
-    :interrupted_finger | :one_of_two_fingers => tab.finger_down(button, 20.0, 10.0)
+    :held_mouse | :mouse_slid_off | :mouse_left_page => begin_press(tab, button, :mouse)
+    :interrupted_finger | :one_of_two_fingers => begin_press(tab, button, :finger)
   }
 
   expect on_bench(tab) == ""

@@ -2,7 +2,7 @@
 import test_tabs { BrowserTab, css, wait }
 
 import ../test_helpers/playing { let_in, seal_boxes, start_order_one }
-import ../test_helpers/pressing { Means, press_for }
+import ../test_helpers/pressing { pointers, press, ways_to_press }
 import ../test_helpers/reading { air_left, is_fresh_monday, is_paused_on_friday, tally }
 import ../test_helpers/saves { open_friday }
 
@@ -16,7 +16,7 @@ test "a week is thrown away only after a question, and a second to read it" {
   tab.tap("Start the week over")
   expect tab.is_visible(question) and tab.is_focused("Keep it")
   wait(300ms)
-  press_for(tab, "Throw it away", :finger, 2s)
+  press(tab, "Throw it away", :finger, held_for: 2s)
   tab.tap("Keep it")
   expect is_paused_on_friday(tab)
 
@@ -62,11 +62,11 @@ fn bring_up(screen: Screen) -> BrowserTab {
 
 test "no press that begins in a dialog's first second loses the game, whatever its button" {
   set_time_limit(120s)
-  (screen, means) = (each(Screen.all), each(Means.all))
+  (screen, means) = (each(Screen.all), each(ways_to_press))
   tab = bring_up(screen)
   for button in tab.texts(css("dialog button")) {
     wait(850ms)
-    press_for(tab, button, means, 1500ms)
+    press(tab, button, means, held_for: 1500ms)
     tab.reload()
     expect tally(tab).boxes == 2
     if screen == :week_question { tab.press_in("Start the week over", "enter") }
@@ -78,7 +78,7 @@ test "after that second, any kind of press starts an order over, or answers the 
   (screen, button) = each((Screen.order_pause, "Start over"), (:week_question, "Throw it away"))
   tab = bring_up(screen)
   wait(1150ms)
-  press_for(tab, button, each(Means.all), 0s)
+  press(tab, button, each(ways_to_press))
   expect tab.is_visible("Start the belt")
   tab.reload()
   expect tally(tab).boxes == 0
@@ -116,7 +116,7 @@ test "a press that's ignored leaves the focus alone, so that Space then does no 
   set_time_limit(120s)
   (screen, button) = each((Screen.order_pause, "Start over"), (:week_question, "Throw it away"))
   tab = bring_up(screen)
-  press_for(tab, button, each(Means.mouse, :finger), 0s)
+  press(tab, button, each(pointers))
   wait(2s)
   tab.press("space")
   tab.reload()
