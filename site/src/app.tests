@@ -2,7 +2,7 @@ import test_tabs { css, open_tab, wait }
 
 import ./test_helpers/playing { let_in, open_order_one, start_order_one }
 import ./test_helpers/pressing { press }
-import ./test_helpers/reading { Counts, coming_up, on_bench, tally }
+import ./test_helpers/reading { Counts, chosen_pace, coming_up, on_bench, tally }
 
 with test_tabs
 
@@ -84,7 +84,7 @@ test "the pace is remembered, and another tab's choice doesn't change a game" {
   tab = open_order_one()
   tab.click("Black Friday")
   tab.reload()
-  expect tab.attribute("Black Friday", "aria-pressed") == "true"
+  expect chosen_pace(tab) == "Black Friday"
   open_tab("/").click("Training")
   tab.click("Start the belt")
   wait(4100ms)

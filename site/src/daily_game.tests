@@ -1,18 +1,11 @@
 // Which unfinished games come back at the address with no number, on a later day.
+// A test's clock starts on 1 March 2027, at 09:00 UTC.
 import test_tabs { BrowserTab, wait }
 
-import ./test_helpers/playing { open_order_one, seal_boxes }
+import ./test_helpers/playing { open_at, seal_boxes }
 import ./test_helpers/reading { order_line, tally }
 
 with test_tabs
-
-// A test's clock starts on 1 March 2027, at 09:00 UTC.
-fn open_on_march_first(address: Str) -> BrowserTab {
-  tab = open_order_one()
-  tab.visit(address)
-  tab.set_frame_rate(10)
-  tab
-}
 
 // Starts or resumes the belt, ships a box, and pauses.
 fn ship_a_box(tab: BrowserTab) {
@@ -33,7 +26,7 @@ type Way = new_load | link | link_and_back | link_opened_early | before_the_page
 // Stops at the start screen of 2 March's order, on that day.
 fn come_on_march_second(way: Way) -> BrowserTab {
   is_early = way is :link_opened_early | :before_the_page_knows_the_date
-  tab = open_on_march_first(if is_early { "/?order=20270302" } else { "/?order=1" })
+  tab = open_at(if is_early { "/?order=20270302" } else { "/?order=1" })
   if way == :before_the_page_knows_the_date {
     wait(14h + 59m + 50s)
     tab.reload()  // So that its next check of the date is 50 seconds after midnight.
@@ -65,7 +58,7 @@ test "a game that was begun on its own day comes back, however it was reached an
 
 test "it comes back when Back leads to that address, too" {
   set_time_limit(120s)
-  tab = open_on_march_first("/")
+  tab = open_at("/")
   wait(16h)
   tab.click("Today's order")
   ship_a_box(tab)
@@ -86,7 +79,7 @@ test "on another day, a game comes back just if its page had opened with that or
     ("/?order=20270303", none),
     ("/?order=1", none),
   )
-  tab = open_on_march_first(address)
+  tab = open_at(address)
   wait(16h)
   ship_a_box(tab)
   wait(24h)
@@ -98,7 +91,7 @@ test "on another day, a game comes back just if its page had opened with that or
 }
 
 test "a game from an old link isn't taken for the daily one that the page had before" {
-  tab = open_on_march_first("/?order=20270228")
+  tab = open_at("/?order=20270228")
   tab.click("Today's order")
   ship_a_box(tab)
   tab.back()

@@ -1,7 +1,9 @@
 import test_tabs { BrowserTab, css, open_blank_tab, open_tab, wait }
 
-import ./test_helpers/playing { careless, let_in, open_order_one, play, start_order_one }
-import ./test_helpers/reading { Counts, coming_up, on_bench, tally }
+import ./test_helpers/playing {
+  careless, let_in, open_at, open_order_one, play, start_at, start_order_one,
+}
+import ./test_helpers/reading { Counts, coming_up, on_bench, order_line, tally }
 
 with test_tabs
 
@@ -34,9 +36,9 @@ test "the daily order goes by the date on which the page is loaded" {
 test "a tab that's left open overnight stops calling its order today's" {
   tab = open_tab("/")
   wait(24h)
-  expect tab.texts(css("hgroup p")) == ["Order 20270301 · Today's order"]
+  expect order_line(tab) == "Order 20270301 · Today's order"
   tab.click("Today's order")
-  expect shows_order(tab, 20270302) and tab.texts(css("hgroup p")) == ["Today's order"]
+  expect shows_order(tab, 20270302) and order_line(tab) == "Today's order"
 }
 
 test "however long a tab has been open, today's order is the one that a new visitor gets" {
@@ -52,7 +54,7 @@ test "however long a tab has been open, today's order is the one that a new visi
   expect coming_up(tab) == goods
 
   if tab.count(css("hgroup a")) == 1 { tab.click("Today's order") }
-  expect tab.texts(css("hgroup p")) == ["Today's order"]
+  expect order_line(tab) == "Today's order"
   expect coming_up(tab) == coming_up(open_tab("/", browser: "friend"))
 }
 
@@ -63,18 +65,16 @@ test "coming back to a tab checks the date at once" {
   tab.hide()
   wait(20s)
   tab.show()
-  expect tab.texts(css("hgroup p")) == ["Order 20270301 · Today's order"]
+  expect order_line(tab) == "Order 20270301 · Today's order"
 }
 
 test "a game that's played across midnight goes on, and counts for the order that it began with" {
-  tab = open_order_one()
-  tab.visit("/")
+  tab = open_at("/")
   wait(14h + 59m + 45s)
-  tab.set_frame_rate(10)
   tab.click("Start the belt")
   wait(100s)
   air = tab.texts(css("h2 strong"))[0]
-  expect tab.texts(css("hgroup p")) == ["Order 20270301 · Your best: {air} air · Today's order"]
+  expect order_line(tab) == "Order 20270301 · Your best: {air} air · Today's order"
 }
 
 test "the date is the player's own" {
@@ -112,22 +112,14 @@ test "the belt keeps the same time on a slow screen and a fast one" {
   expect tab.texts(css(".slip")) == ["2 of 8 items"]
 }
 
-fn start_order(number: Int) -> BrowserTab {
-  tab = open_tab("/?order={number}")
-  tab.set_frame_rate(10)
-  tab.click("Start the belt")
-  tab
-}
-
 test "three tabs that finish together each keep their record" {
   set_time_limit(120s)
-  _ = open_order_one()
-  tabs = [start_order(1), start_order(2), start_order(3)]
+  tabs = [start_order_one(), start_at("/?order=2"), start_at("/?order=3")]
   wait(100s)
   for i, tab in tabs {
     air = tab.texts(css("h2 strong"))[0]
     tab.reload()
-    expect tab.texts(css("hgroup p")) == ["Order {i + 1} · Your best: {air} air · Today's order"]
+    expect order_line(tab) == "Order {i + 1} · Your best: {air} air · Today's order"
   }
 }
 

@@ -2,21 +2,13 @@
 import test_tabs { BrowserTab, css, open_tab, wait }
 
 import ./test_helpers/playing {
-  careless, flawless, hurry_in, let_in, open_order_one, play, seal_boxes, start_order_one,
-  start_over,
+  careless, flawless, hurry_in, let_in, open_at, open_order_one, play, reload_and_resume,
+  seal_boxes, start_at, start_order_one, start_over,
 }
-import ./test_helpers/reading { Counts, nothing_packed, on_bench, order_line, tally }
+import ./test_helpers/reading { Counts, chosen_pace, is_at_start, on_bench, order_line, tally }
+import ./test_helpers/saves { reload_with }
 
 with test_tabs
-
-fn is_at_start(tab: BrowserTab) -> Bool {
-  tab.is_visible("Start the belt") and tally(tab) == nothing_packed and on_bench(tab) == ""
-}
-
-fn reload_and_resume(tab: BrowserTab) {
-  tab.reload()
-  tab.click("Back to work")
-}
 
 test "a game comes back paused, at its own pace, and in its own tab alone" {
   tab = open_order_one()
@@ -45,7 +37,7 @@ test "a game comes back paused, at its own pace, and in its own tab alone" {
   play(tab, flawless[2..])
   expect tab.texts(css("h2 strong")) == ["13"] and tab.texts(css(".note dd"))[0] == "11"
   tab.click("Try it again")
-  expect tab.attribute("Black Friday", "aria-pressed") == "true"
+  expect chosen_pace(tab) == "Black Friday"
 }
 
 test "a seal is kept from the moment it's made, until the player starts over" {
@@ -83,10 +75,9 @@ test "a finished game comes back as its delivery, and nonsense in its place cost
   tab.reload()
   expect tab.texts(css(".sticker")) == ["48", "42", "42", "60", "0"]
   expect tab.texts(css("h2 strong")) == ["192"]
-  expect tab.has_text(css("hgroup p"), "Your best: 192 air")
-  tab.store(:session, "game", "nonsense")
-  tab.reload()
-  expect is_at_start(tab) and tab.has_text(css("hgroup p"), "Your best: 192 air")
+  expect order_line(tab).contains("Your best: 192 air")
+  reload_with(tab, "nonsense")
+  expect is_at_start(tab) and order_line(tab).contains("Your best: 192 air")
 }
 
 test "a finished game that comes back puts its score in the records, if it isn't there" {
@@ -94,15 +85,14 @@ test "a finished game that comes back puts its score in the records, if it isn't
   seal_boxes(tab, flawless)
   tab.store(:local, "records", none)
   tab.reload()
-  expect tab.has_text(css("hgroup p"), "Your best: 13 air")
+  expect order_line(tab).contains("Your best: 13 air")
 }
 
 test "a reload straight after the last seal loses neither the pile nor the score" {
   tab = start_order_one()
   seal_boxes(tab, flawless)
   tab.reload()
-  expect tab.texts(css("h2 strong")) == ["13"]
-    and tab.has_text(css("hgroup p"), "Your best: 13 air")
+  expect tab.texts(css("h2 strong")) == ["13"] and order_line(tab).contains("Your best: 13 air")
   wait(2s)
   tab.click("Try it again")
   tab.reload()
@@ -168,8 +158,7 @@ test "so do Back and Forward" {
 test "a saved game that can't be read, or that no play could give, means a fresh start" {
   tab = open_order_one()
   saved = `{"order":1,"is_daily":false,"pace":"weekday","box_sizes":[5],"on_bench":1}`
-  tab.store(:session, "game", saved)
-  tab.reload()
+  reload_with(tab, saved)
   expect tally(tab) == Counts { air_shipped: 2, boxes: 1, to_come: 30 }
   for damaged in [
     "",
@@ -182,8 +171,7 @@ test "a saved game that can't be read, or that no play could give, means a fresh
     saved.replace(`"on_bench":1`, `"on_bench":-1`),
     saved.replace(`"order":1`, `"order":0`),
   ] {
-    tab.store(:session, "game", damaged)
-    tab.reload()
+    reload_with(tab, damaged)
     expect is_at_start(tab)
   }
 }
@@ -209,16 +197,8 @@ test "a browser that won't save isn't trusted to have erased an earlier moment" 
 }
 
 // A test's clock starts on 1 March 2027, at 09:00 UTC.
-fn start_on_march_first(address: Str) -> BrowserTab {
-  tab = open_order_one()
-  tab.visit(address)
-  tab.set_frame_rate(10)
-  tab.click("Start the belt")
-  tab
-}
-
 test "after midnight, an unfinished game comes back under its number, until it's dropped" {
-  tab = start_on_march_first(each("/", "/?order=20270301"))
+  tab = start_at(each("/", "/?order=20270301"))
   seal_boxes(tab, [1])
   tab.click("Pause")
   before = tally(tab)
@@ -234,11 +214,9 @@ test "after midnight, an unfinished game comes back under its number, until it's
 }
 
 test "so does one that was begun by the link to today's order, in a page left open overnight" {
-  tab = open_order_one()
-  tab.visit("/")
+  tab = open_at("/")
   wait(24h)
   tab.click("Today's order")
-  tab.set_frame_rate(10)
   tab.click("Start the belt")
   seal_boxes(tab, [2])
   tab.click("Pause")
@@ -250,7 +228,7 @@ test "so does one that was begun by the link to today's order, in a page left op
 }
 
 test "a finished daily game comes back until midnight, and then gives way, but keeps its score" {
-  tab = start_on_march_first("/")
+  tab = start_at("/")
   seal_boxes(tab, careless)
   tab.reload()
   air = tab.texts(css("h2 strong"))[0]
@@ -263,7 +241,7 @@ test "a finished daily game comes back until midnight, and then gives way, but k
 }
 
 test "a game from a link to an old day doesn't take the place of today's order" {
-  tab = start_on_march_first("/?order=20270228")
+  tab = start_at("/?order=20270228")
   seal_boxes(tab, [1])
   tab.visit("/")
   expect order_line(tab) == "Today's order" and is_at_start(tab)
@@ -272,10 +250,8 @@ test "a game from a link to an old day doesn't take the place of today's order" 
 test "nor does yesterday's saved game, if no play could give it" {
   tab = open_tab("/")
   saved = `{"order":20270228,"is_daily":true,"pace":"weekday","box_sizes":[8],"on_bench":0}`
-  tab.store(:session, "game", saved)
-  tab.reload()
+  reload_with(tab, saved)
   expect order_line(tab) == "Order 20270228"
-  tab.store(:session, "game", saved.replace("[8]", "[9]"))
-  tab.reload()
+  reload_with(tab, saved.replace("[8]", "[9]"))
   expect order_line(tab) == "Today's order" and is_at_start(tab)
 }

@@ -3,13 +3,13 @@ import test_tabs { BrowserTab, css, open_tab, wait }
 
 import ./belt { Pace }
 import ./test_helpers/playing {
-  careless, flawless, flawless_week, hurry_in, just_enough, one_too_many, open_week_one, seal_boxes,
-  start_order_one, start_over, work_day,
+  careless, flawless, flawless_week, hurry_in, just_enough, one_too_many, open_week_one,
+  reload_and_resume, seal_boxes, start_order_one, start_over, work_day,
 }
 import ./test_helpers/reading {
   Counts, air_left, chosen_pace, is_fresh_monday, on_bench, order_line, tally, time_card,
 }
-import ./test_helpers/saves { open_after_days, saved_week }
+import ./test_helpers/saves { open_after_days, reload_with, saved_week }
 
 with test_tabs
 
@@ -56,8 +56,7 @@ test "a reload at every turn of a week counts each day once" {
     for size in box_sizes {
       hurry_in(tab, size)
       shown = (air_left(tab), on_bench(tab))
-      tab.reload()
-      tab.click("Back to work")
+      reload_and_resume(tab)
       expect (air_left(tab), on_bench(tab)) == shown
       tab.press("space")
     }
@@ -118,8 +117,7 @@ test "an order's game isn't taken for Monday's, and going to a week drops it" {
 test "a saved week that can't be read, or that no play could give, means a fresh Monday" {
   tab = open_week_one()
   saved = saved_week([just_enough], [4])
-  tab.store(:session, "game", saved)
-  tab.reload()
+  reload_with(tab, saved)
   expect air_left(tab) == "59" and tab.is_visible("Tea break")
   for damaged in [
     saved[..40],
@@ -135,8 +133,7 @@ test "a saved week that can't be read, or that no play could give, means a fresh
     saved_week([flawless + [1]], []),
     saved_week(flawless_week, []),
   ] {
-    tab.store(:session, "game", damaged)
-    tab.reload()
+    reload_with(tab, damaged)
     expect is_fresh_monday(tab)
   }
 }
@@ -156,12 +153,7 @@ test "three tabs that finish a week together each keep their own time card and r
   var tabs = List<BrowserTab>()
   for pace in Pace.all {
     tab = open_week_one()
-    tab.store(
-      :session,
-      "game",
-      saved_week(flawless_week[..4], [8, 8, 8, 8]).replace("weekday", pace.name),
-    )
-    tab.reload()
+    reload_with(tab, saved_week(flawless_week[..4], [8, 8, 8, 8]).replace("weekday", pace.name))
     tabs.push(tab)
   }
 

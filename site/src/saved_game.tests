@@ -1,10 +1,5 @@
 import ./test_helpers/playing { flawless }
-
-// Order 1 and Monday of week 1, as they were saved before anything could be taken out.
-const old_game = `{"order":1,"is_daily":false,"pace":"weekday","box_sizes":[],"on_bench":6}`
-
-const old_week =
-  `{"week":1,"pace":"weekday","earlier_days":[],"is_morning":false,"box_sizes":[],"on_bench":6}`
+import ./test_helpers/saves { old_saved_order, old_saved_week }
 
 fn read_game(text: Str) -> Belt? { json.try_decode<SavedGame>(text)?.belt() }
 
@@ -14,7 +9,7 @@ fn read_week(text: Str) -> Belt? {
 }
 
 test "an old game or week opens with \"Take it out\" unspent, and once it's spent, stays so" {
-  var belt = each(read_game(old_game), read_week(old_week)) else panic("it opens")
+  var belt = each(read_game(old_saved_order), read_week(old_saved_week)) else panic("it opens")
   expect belt.can_take_out()
   belt.take_out()
   expect read_game(json.encode(SavedGame(1, false, belt))) == belt

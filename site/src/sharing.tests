@@ -2,7 +2,8 @@ import test_tabs { open_tab, wait }
 
 import ./belt { Pace }
 import ./test_helpers/playing {
-  careless, flawless_week, open_order_one, open_week_one, play, start_over, work_day,
+  careless, flawless_week, open_order_one, open_week_one, play, reload_and_resume, start_over,
+  work_day,
 }
 import ./test_helpers/reading { chosen_pace, order_line, tally }
 import ./test_helpers/saves { open_after_days }
@@ -42,8 +43,7 @@ test "the player may pick another pace than the link's, and their game keeps it"
   tab.visit("/?order=1&pace=black_friday")
   tab.click("Training")
   tab.click("Start the belt")
-  tab.reload()
-  tab.click("Back to work")
+  reload_and_resume(tab)
 
   // The first item takes 4.2 seconds in Training, and 2 on Black Friday.
   wait(4s)

@@ -2,11 +2,11 @@
 import test_tabs { BrowserTab, css, wait }
 
 import ./test_helpers/playing {
-  flawless, hurry_in, let_in, open_order_one, open_week_one, play, seal_boxes, start_order_one,
-  start_over,
+  flawless, hurry_in, let_in, open_at, open_order_one, open_week_one, play, reload_and_resume,
+  seal_boxes, start_order_one, start_over,
 }
 import ./test_helpers/reading { Counts, air_left, on_bench, order_line, tally, time_card }
-import ./test_helpers/saves { open_after_days }
+import ./test_helpers/saves { old_saved_order, old_saved_week, open_after_days, reload_with }
 
 with test_tabs
 
@@ -102,8 +102,7 @@ test "it stays spent after a reload, and trying again gives it back" {
   hurry_in(tab, 5)
   expect on_bench(tab) == "Behemoth · 60 air"
   expect_backspace_to_do_nothing(tab)
-  tab.reload()
-  tab.click("Back to work")
+  reload_and_resume(tab)
   expect_backspace_to_do_nothing(tab)
   wait(70s)
   expect tab.texts(css("h2 strong")) == ["142"]
@@ -166,8 +165,7 @@ test "an unused one doesn't carry over, and a reload doesn't give the day anothe
   tab.click("Start the belt")
   hurry_in(tab, 7)
   tab.press("backspace")
-  tab.reload()
-  tab.click("Back to work")
+  reload_and_resume(tab)
   hurry_in(tab, 7)
   expect on_bench(tab).starts_with("Behemoth") and tab.is_visible("Used")
   expect_backspace_to_do_nothing(tab)
@@ -195,17 +193,9 @@ test "the last item can come out, and the packer seals it at the usual moment" {
 }
 
 test "a game or a week from before there was such a button has it unspent" {
-  (address, saved) = each(
-    ("/?order=1", `{"order":1,"is_daily":false,"pace":"weekday","box_sizes":[],"on_bench":6}`),
-    (
-      "/?week=1",
-      `{"week":1,"pace":"weekday","earlier_days":[],"is_morning":false,"box_sizes":[],"on_bench":6}`,
-    ),
-  )
-  tab = open_order_one()
-  tab.visit(address)
-  tab.store(:session, "game", saved)
-  tab.reload()
+  (address, saved) = each(("/?order=1", old_saved_order), ("/?week=1", old_saved_week))
+  tab = open_at(address)
+  reload_with(tab, saved)
   tab.click("Back to work")
   tab.press("backspace")
   expect is_television_out(tab)

@@ -20,6 +20,22 @@ pub fn start_order_one() -> BrowserTab {
   tab
 }
 
+// Comes to this address from order 1, with the sound off.
+pub fn open_at(address: Str) -> BrowserTab {
+  tab = open_order_one()
+  tab.visit(address)
+  tab.set_frame_rate(10)
+  tab
+}
+
+pub fn start_at(address: Str) -> BrowserTab {
+  tab = open_at(address)
+  tab.click("Start the belt")
+  tab
+}
+
+pub fn open_week_one() -> BrowserTab { open_at("/?week=1") }
+
 pub fn let_in(tab: BrowserTab, count: Int) {
   for _ in 0..count {
     before = coming_up(tab)
@@ -67,13 +83,6 @@ pub const flawless_week: List<List<Int>> = [
 pub const just_enough: List<Int> = [5, 2, 4, 8, 2, 2, 3, 5, 5]
 pub const one_too_many: List<Int> = [1, 3, 2, 6, 6, 4, 4, 2, 8]
 
-pub fn open_week_one() -> BrowserTab {
-  tab = open_order_one()
-  tab.visit("/?week=1")
-  tab.set_frame_rate(10)
-  tab
-}
-
 // From a pause, in an order or a week.
 pub fn start_over(tab: BrowserTab) {
   is_week = tab.is_visible("Start the week over")
@@ -94,4 +103,9 @@ pub fn work_flawless_days(tab: BrowserTab, count: Int) {
     work_day(tab, box_sizes)
     tab.click("Next day")
   }
+}
+
+pub fn reload_and_resume(tab: BrowserTab) {
+  tab.reload()
+  tab.click("Back to work")
 }

@@ -1,7 +1,8 @@
 // Questions about what the page shows.
 import test_tabs { BrowserTab, css }
 
-pub fn order_line(tab: BrowserTab) -> Text { tab.texts(css("hgroup p"))[0] }
+// The line under the title, which names the order or the week.
+pub fn order_line(tab: BrowserTab) -> Text { tab.texts(css("hgroup p")).join("\n") }
 
 // The figures above the warehouse, by their labels.
 fn figures(tab: BrowserTab) -> Map<Text, Text> {
@@ -44,12 +45,12 @@ pub fn time_card(tab: BrowserTab) -> List<Text> {
   tab.texts(css(".time-card td")).chunks(4).map(cells => cells.join(" "))
 }
 
+pub fn is_at_start(tab: BrowserTab) -> Bool {
+  tab.is_visible("Start the belt") and tally(tab) == nothing_packed and on_bench(tab) == ""
+}
+
 pub fn is_fresh_monday(tab: BrowserTab) -> Bool {
-  order_line(tab).starts_with("Week 1, Monday")
-    and tab.is_visible("Start the belt")
-    and air_left(tab) == "83"
-    and tally(tab) == nothing_packed
-    and on_bench(tab) == ""
+  order_line(tab).starts_with("Week 1, Monday") and air_left(tab) == "83" and is_at_start(tab)
 }
 
 pub fn is_paused_on_friday(tab: BrowserTab) -> Bool {

@@ -1,7 +1,7 @@
 import test_tabs { css, open_tab, wait }
 
-import ../test_helpers/playing { careless, flawless, let_in, play, start_order_one }
-import ../test_helpers/reading { belt_speed, coming_up, nothing_packed, tally }
+import ../test_helpers/playing { careless, flawless, hurry_in, let_in, play, start_order_one }
+import ../test_helpers/reading { belt_speed, coming_up, nothing_packed, order_line, tally }
 
 with test_tabs
 
@@ -50,14 +50,14 @@ test "the best score is kept for its own order and pace, through a worse game an
   tab.click("Start the belt")
   play(tab, careless)
   tab.reload()
-  expect tab.texts(css("hgroup p")) == ["Order 1 · Your best: 13 air · Today's order"]
+  expect order_line(tab) == "Order 1 · Your best: 13 air · Today's order"
   wait(2s)
   tab.click("Try it again")
   tab.click("Training")
-  expect tab.texts(css("hgroup p")) == ["Order 1 · Today's order"]
+  expect order_line(tab) == "Order 1 · Today's order"
   tab.click("Weekday")
   tab.click("Today's order")
-  expect tab.texts(css("hgroup p")) == ["Today's order"]
+  expect order_line(tab) == "Today's order"
 }
 
 test "a new order has other goods, and Back abandons it for the one before" {
@@ -75,7 +75,7 @@ test "a new order has other goods, and Back abandons it for the one before" {
 
 test "a link with a nonsense order gives today's" {
   for order in ["", "0", "-4", "duck", "100000000"] {
-    expect open_tab("/?order={order}").texts(css("hgroup p")) == ["Today's order"]
+    expect order_line(open_tab("/?order={order}")) == "Today's order"
   }
 }
 
@@ -100,11 +100,7 @@ test "the review counts only the air that could have been avoided" {
 
 test "nothing can pause the last box on its way to the door" {
   tab = start_order_one()
-  for _ in 0..36 {
-    tab.press("left")
-    let_in(tab, 1)
-  }
-
+  hurry_in(tab, 36)
   tab.press("space")
   tab.press("p")
   wait(2s)

@@ -4,6 +4,7 @@ import test_tabs { BrowserTab, css, wait }
 import ../test_helpers/playing { hurry_in, open_order_one, start_order_one }
 import ../test_helpers/pressing { Spot, pointers, press }
 import ../test_helpers/reading { Counts, on_bench, tally }
+import ../test_helpers/saves { old_saved_order, reload_with }
 
 with test_tabs
 
@@ -77,9 +78,7 @@ test "after one tap, a key, a tap elsewhere or a later tap on the same spot seal
 
 // A quick way to the same pause, in which every control has something to do.
 fn reload_with_behemoth(tab: BrowserTab) {
-  saved = `{"order":1,"is_daily":false,"pace":"weekday","box_sizes":[],"on_bench":6}`
-  tab.store(:session, "game", saved)
-  tab.reload()
+  reload_with(tab, old_saved_order)
   tab.set_frame_rate(10)
   wait(1s)
 }

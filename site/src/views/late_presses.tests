@@ -6,8 +6,8 @@ import ../test_helpers/playing {
   start_order_one,
 }
 import ../test_helpers/pressing { press, ways_to_press }
-import ../test_helpers/reading { air_left, order_line }
-import ../test_helpers/saves { open_after_days, saved_week }
+import ../test_helpers/reading { air_left, chosen_pace, order_line }
+import ../test_helpers/saves { open_after_days, reload_with, saved_week }
 
 with test_tabs
 
@@ -111,8 +111,7 @@ test "the second half of a double click or tap doesn't start the belt, even if i
   tab = open_after_days(1)
   tab.resize(390, 750)
   red = tab.bounding_box("Start the belt")
-  tab.store(:session, "game", saved_week([], flawless))
-  tab.reload()
+  reload_with(tab, saved_week([], flawless))
   wait(2s)
   tab.scroll_by(css("html"), 0.0, tab.bounding_box("Next day").y - red.y)
   next = tab.bounding_box("Next day")
@@ -141,7 +140,7 @@ test "an order's start screen opens a random week, at the pace that's chosen" {
     tab.click("Work a week")
     number = tab.address().strip_prefix("/?week=") else panic("it's a week's address")
     expect order_line(tab) == "Week {number}, Monday · Today's order"
-    expect tab.attribute("Training", "aria-pressed") == "true"
+    expect chosen_pace(tab) == "Training"
     weeks.add(number)
     tab.back()
   }

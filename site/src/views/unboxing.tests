@@ -4,7 +4,7 @@ import test_tabs { BrowserTab, css, wait }
 import ../hindsight { best_parcels }
 import ../orders
 import ../test_helpers/measuring { DrawnBox, drawn_box, start_without_motion }
-import ../test_helpers/playing { careless, let_in, play }
+import ../test_helpers/playing { careless, hurry_in, play }
 
 with test_tabs
 
@@ -14,13 +14,6 @@ fn unboxed(tab: BrowserTab) -> List<DrawnBox> {
   boxes = List.filled_by(captions.size, i => drawn_box(tab, ".unboxing li:nth-child({i + 1})"))
   expect captions == boxes.map(box => if box.air() == 0 { "Perfect" } else { "{box.air()} air" })
   boxes
-}
-
-fn hurry_in(tab: BrowserTab, count: Int) {
-  for _ in 0..count {
-    tab.press("left")
-    let_in(tab, 1)
-  }
 }
 
 test "each box leaves the bench, joins the row and is delivered just as it was shown" {

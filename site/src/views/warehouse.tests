@@ -4,7 +4,7 @@ import test_tabs { BoundingBox, css, wait }
 import ../hindsight { best_parcels }
 import ../orders
 import ../test_helpers/measuring { drawn_box, in_squares, start_without_motion }
-import ../test_helpers/playing { careless, flawless, let_in, play, start_order_one }
+import ../test_helpers/playing { careless, flawless, hurry_in, let_in, play, start_order_one }
 import ../test_helpers/reading { coming_up }
 
 with test_tabs
@@ -107,8 +107,7 @@ test "the goods on the belt are the next five, all through an order" {
       expect tab.texts(css("{rider} text")) == ["{item.good.width}×{item.good.height}"]
     }
 
-    tab.press("left")
-    let_in(tab, 1)
+    hurry_in(tab, 1)
   }
 
   expect coming_up(tab) == "The belt is empty" and tab.count(css(".rider")) == 0
