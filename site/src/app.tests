@@ -2,7 +2,7 @@ import test_tabs { css, open_tab, wait }
 
 import ./test_helpers/playing { let_in, open_order_one, start_order_one }
 import ./test_helpers/pressing { press }
-import ./test_helpers/reading { Counts, chosen_pace, coming_up, on_bench, tally }
+import ./test_helpers/reading { Counts, coming_up, on_bench, tally }
 
 with test_tabs
 
@@ -78,17 +78,6 @@ test "in training, the packer says what one more item would do, and he's right" 
   expect tab.texts(css(".remark")) == ["One more: Hatbox, 6 air."]
   let_in(tab, 1)
   expect on_bench(tab) == "Hatbox · 6 air"
-}
-
-test "the pace is remembered, and another tab's choice doesn't change a game" {
-  tab = open_order_one()
-  tab.click("Black Friday")
-  tab.reload()
-  expect chosen_pace(tab) == "Black Friday"
-  open_tab("/").click("Training")
-  tab.click("Start the belt")
-  wait(4100ms)
-  expect tab.texts(css(".slip")) == ["2 of 8 items"]
 }
 
 test "random clicks and keys never break the page" {

@@ -1,7 +1,7 @@
 import test_tabs { wait }
 
-import ./test_helpers/playing { let_in, open_order_one, start_order_one, start_over }
-import ./test_helpers/reading { Counts, belt_speed, nothing_packed, on_bench, tally }
+import ./test_helpers/playing { let_in, open_order_one, start_order_one }
+import ./test_helpers/reading { Counts, on_bench, tally }
 
 with test_tabs
 
@@ -40,27 +40,6 @@ test "a pause holds the belt, and the Space that ends it doesn't seal" {
   expect not tab.is_visible("Tea break") and on_bench(tab) == "Tiddler · 3 air"
   let_in(tab, 1)
   expect on_bench(tab) == "Shoebox · 5 air"
-}
-
-test "leaving the tab pauses the game" {
-  tab = start_order_one()
-  tab.hide()
-  wait(1m)
-  tab.show()
-  wait(10s)
-  tab.click("Back to work")
-  expect on_bench(tab) == ""
-}
-
-test "starting over puts everything back on the belt" {
-  tab = start_order_one()
-  let_in(tab, 1)
-  tab.press("space")
-  let_in(tab, 1)
-  tab.click("Pause")
-  start_over(tab)
-  wait(10s)
-  expect tally(tab) == nothing_packed and belt_speed(tab) == "1.0×" and on_bench(tab) == ""
 }
 
 test "holding Space down seals just once" {

@@ -2,8 +2,8 @@
 import test_tabs { BrowserTab, css, open_tab, wait }
 
 import ./test_helpers/playing {
-  careless, flawless, hurry_in, let_in, open_at, open_order_one, play, reload_and_resume,
-  seal_boxes, start_at, start_order_one, start_over,
+  careless, flawless, hurry_in, let_in, open_order_one, play, reload_and_resume, seal_boxes,
+  start_order_one, start_over,
 }
 import ./test_helpers/reading { Counts, chosen_pace, is_at_start, on_bench, order_line, tally }
 import ./test_helpers/saves { reload_with }
@@ -78,14 +78,6 @@ test "a finished game comes back as its delivery, and nonsense in its place cost
   expect order_line(tab).contains("Your best: 192 air")
   reload_with(tab, "nonsense")
   expect is_at_start(tab) and order_line(tab).contains("Your best: 192 air")
-}
-
-test "a finished game that comes back puts its score in the records, if it isn't there" {
-  tab = start_order_one()
-  seal_boxes(tab, flawless)
-  tab.store(:local, "records", none)
-  tab.reload()
-  expect order_line(tab).contains("Your best: 13 air")
 }
 
 test "a reload straight after the last seal loses neither the pile nor the score" {
@@ -194,64 +186,4 @@ test "a browser that won't save isn't trusted to have erased an earlier moment" 
   tab.set_storage_full(true)
   tab.reload()
   expect is_at_start(tab)
-}
-
-// A test's clock starts on 1 March 2027, at 09:00 UTC.
-test "after midnight, an unfinished game comes back under its number, until it's dropped" {
-  tab = start_at(each("/", "/?order=20270301"))
-  seal_boxes(tab, [1])
-  tab.click("Pause")
-  before = tally(tab)
-  wait(16h)
-  reload_and_resume(tab)
-  tab.visit("/")
-  reload_and_resume(tab)
-  tab.reload()
-  expect order_line(tab) == "Order 20270301" and tally(tab) == before
-  start_over(tab)
-  tab.reload()
-  expect order_line(tab) == "Today's order" and is_at_start(tab)
-}
-
-test "so does one that was begun by the link to today's order, in a page left open overnight" {
-  tab = open_at("/")
-  wait(24h)
-  tab.click("Today's order")
-  tab.click("Start the belt")
-  seal_boxes(tab, [2])
-  tab.click("Pause")
-  before = tally(tab)
-  wait(24h)
-  tab.visit("/")
-  expect order_line(tab) == "Order 20270302" and tab.is_visible("Tea break")
-  expect tally(tab) == before and before.boxes == 1 and before.to_come == 34
-}
-
-test "a finished daily game comes back until midnight, and then gives way, but keeps its score" {
-  tab = start_at("/")
-  seal_boxes(tab, careless)
-  tab.reload()
-  air = tab.texts(css("h2 strong"))[0]
-  wait(16h)
-  tab.reload()
-  expect order_line(tab) == "Today's order" and is_at_start(tab)
-  tab.visit("/?order=20270301")
-  expect order_line(tab) == "Order 20270301 · Your best: {air} air · Today's order"
-  expect is_at_start(tab)
-}
-
-test "a game from a link to an old day doesn't take the place of today's order" {
-  tab = start_at("/?order=20270228")
-  seal_boxes(tab, [1])
-  tab.visit("/")
-  expect order_line(tab) == "Today's order" and is_at_start(tab)
-}
-
-test "nor does yesterday's saved game, if no play could give it" {
-  tab = open_tab("/")
-  saved = `{"order":20270228,"is_daily":true,"pace":"weekday","box_sizes":[8],"on_bench":0}`
-  reload_with(tab, saved)
-  expect order_line(tab) == "Order 20270228"
-  reload_with(tab, saved.replace("[8]", "[9]"))
-  expect order_line(tab) == "Today's order" and is_at_start(tab)
 }

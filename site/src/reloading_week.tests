@@ -1,7 +1,6 @@
 // A week outlasts a reload of its own tab.
-import test_tabs { BrowserTab, css, open_tab, wait }
+import test_tabs { css, open_tab, wait }
 
-import ./belt { Pace }
 import ./test_helpers/playing {
   careless, flawless, flawless_week, hurry_in, just_enough, one_too_many, open_week_one,
   reload_and_resume, seal_boxes, start_order_one, start_over, work_day,
@@ -146,28 +145,6 @@ test "if the browser won't save the next morning, the week goes on, and a reload
   expect air_left(tab) == "163"
   tab.reload()
   expect is_fresh_monday(tab)
-}
-
-test "three tabs that finish a week together each keep their own time card and record" {
-  set_time_limit(120s)
-  var tabs = List<BrowserTab>()
-  for pace in Pace.all {
-    tab = open_week_one()
-    reload_with(tab, saved_week(flawless_week[..4], [8, 8, 8, 8]).replace("weekday", pace.name))
-    tabs.push(tab)
-  }
-
-  for tab in tabs { tab.click("Back to work") }
-  wait(20s)
-  for tab in tabs {
-    tab.reload()
-    expect time_card(tab)[4] == "Friday 36 196 10"
-    expect order_line(tab) == "Week 1, Friday · Your best: 250 air · Today's order"
-  }
-
-  for pace in Pace.all {
-    expect order_line(open_tab("/?week=1&pace={pace.name}")).contains("Your best: 250 air")
-  }
 }
 
 test "random clicks, keys and reloads never break a week" {

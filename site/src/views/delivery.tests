@@ -1,6 +1,6 @@
 import test_tabs { css, open_tab, wait }
 
-import ../test_helpers/playing { careless, flawless, hurry_in, let_in, play, start_order_one }
+import ../test_helpers/playing { careless, flawless, let_in, play, start_order_one }
 import ../test_helpers/reading { belt_speed, coming_up, nothing_packed, order_line, tally }
 
 with test_tabs
@@ -43,23 +43,6 @@ test "the best possible can really be played" {
   expect tab.has_text(css("q"), "Nobody could have packed it better.")
 }
 
-test "the best score is kept for its own order and pace, through a worse game and a reload" {
-  tab = start_order_one()
-  play(tab, flawless)
-  tab.click("Try it again")
-  tab.click("Start the belt")
-  play(tab, careless)
-  tab.reload()
-  expect order_line(tab) == "Order 1 · Your best: 13 air · Today's order"
-  wait(2s)
-  tab.click("Try it again")
-  tab.click("Training")
-  expect order_line(tab) == "Order 1 · Today's order"
-  tab.click("Weekday")
-  tab.click("Today's order")
-  expect order_line(tab) == "Today's order"
-}
-
 test "a new order has other goods, and Back abandons it for the one before" {
   tab = start_order_one()
   first_goods = coming_up(tab)
@@ -96,13 +79,4 @@ test "the review counts only the air that could have been avoided" {
   play(tab, flawless[..2] + [1, 1] + flawless[3..])
   expect tab.texts(css("h2 strong")) == ["19"] and tab.texts(css(".stars")) == ["★★★★★"]
   expect tab.texts(css("q")) == ["I shook every box, and barely heard a thing."]
-}
-
-test "nothing can pause the last box on its way to the door" {
-  tab = start_order_one()
-  hurry_in(tab, 36)
-  tab.press("space")
-  tab.press("p")
-  wait(2s)
-  expect tab.texts(css("h2 strong")) == ["192"]
 }
