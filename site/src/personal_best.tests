@@ -1,13 +1,13 @@
 // "Your best", for an order and for a week.
 import test_tabs { BrowserTab, css, open_tab, wait }
 
+import ./belt { Pace }
 import ./test_helpers/playing {
   careless, flawless, flawless_week, open_order_one, open_week_one, play, seal_boxes, start_at,
   start_order_one, work_day,
 }
 import ./test_helpers/reading { order_line, time_card }
 import ./test_helpers/saves { open_after_days, reload_with, saved_week }
-import ./belt { Pace }
 
 with test_tabs
 

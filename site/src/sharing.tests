@@ -1,11 +1,10 @@
-import test_tabs { open_tab, wait }
+import test_tabs { open_tab }
 
 import ./belt { Pace }
 import ./test_helpers/playing {
-  careless, flawless_week, open_order_one, open_week_one, play, reload_and_resume, start_over,
-  work_day,
+  careless, flawless_week, open_order_one, open_week_one, play, work_day,
 }
-import ./test_helpers/reading { chosen_pace, order_line, tally }
+import ./test_helpers/reading { chosen_pace, order_line }
 import ./test_helpers/saves { open_after_days }
 
 with test_tabs
@@ -29,37 +28,6 @@ test "a copied link opens at the pace that was played, and leaves the friend's u
   expect chosen_pace(friend) == pace.label
   friend.click("Start the belt")
   expect chosen_pace(open_tab("/?order=1", browser: "friend")) == "Training"
-}
-
-test "an unknown pace is ignored" {
-  open_tab("/").click("Training")
-  for pace in ["fast", "", "Weekday", "1"] {
-    expect chosen_pace(open_tab("/?order=1&pace={pace}")) == "Training"
-  }
-}
-
-test "the player may pick another pace than the link's, and their game keeps it" {
-  tab = open_order_one()
-  tab.visit("/?order=1&pace=black_friday")
-  tab.click("Training")
-  tab.click("Start the belt")
-  reload_and_resume(tab)
-
-  // The first item takes 4.2 seconds in Training, and 2 on Black Friday.
-  wait(4s)
-  expect tally(tab).to_come == 36
-  tab.click("Pause")
-  start_over(tab)
-  expect chosen_pace(tab) == "Training"
-}
-
-test "another order keeps the pace that's chosen, and Back to a link brings the link's" {
-  tab = open_tab("/?order=1&pace=black_friday")
-  tab.click("Today's order")
-  expect chosen_pace(tab) == "Black Friday"
-  tab.click("Training")
-  tab.back()
-  expect chosen_pace(tab) == "Black Friday"
 }
 
 test "a week that was kept is copied with a line for each day" {

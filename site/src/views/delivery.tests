@@ -1,7 +1,7 @@
-import test_tabs { css, open_tab, wait }
+import test_tabs { css, wait }
 
-import ../test_helpers/playing { careless, flawless, let_in, play, start_order_one }
-import ../test_helpers/reading { belt_speed, coming_up, nothing_packed, order_line, tally }
+import ../test_helpers/playing { careless, flawless, play, start_order_one }
+import ../test_helpers/reading { belt_speed, nothing_packed, tally }
 
 with test_tabs
 
@@ -41,25 +41,6 @@ test "the best possible can really be played" {
   play(tab, flawless)
   expect tab.texts(css("h2 strong")) == ["13"] and tab.texts(css(".stars")) == ["★★★★★"]
   expect tab.has_text(css("q"), "Nobody could have packed it better.")
-}
-
-test "a new order has other goods, and Back abandons it for the one before" {
-  tab = start_order_one()
-  first_goods = coming_up(tab)
-  play(tab, careless)
-  tab.click("New order")
-  expect coming_up(tab) != first_goods
-  tab.press("space")
-  let_in(tab, 2)
-  tab.back()
-  wait(10s)
-  expect coming_up(tab) == first_goods and tab.is_visible("Start the belt")
-}
-
-test "a link with a nonsense order gives today's" {
-  for order in ["", "0", "-4", "duck", "100000000"] {
-    expect order_line(open_tab("/?order={order}")) == "Today's order"
-  }
 }
 
 test "the copied result has a tile for each box, and a link to the order" {

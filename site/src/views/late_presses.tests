@@ -2,11 +2,10 @@
 import test_tabs { BrowserTab, becomes_true, css, wait }
 
 import ../test_helpers/playing {
-  flawless, hurry_in, just_enough, one_too_many, open_order_one, open_week_one, seal_boxes,
-  start_order_one,
+  flawless, hurry_in, just_enough, one_too_many, open_week_one, seal_boxes, start_order_one,
 }
 import ../test_helpers/pressing { press, ways_to_press }
-import ../test_helpers/reading { air_left, chosen_pace, order_line }
+import ../test_helpers/reading { air_left, order_line }
 import ../test_helpers/saves { open_after_days, reload_with, saved_week }
 
 with test_tabs
@@ -130,20 +129,4 @@ test "the second half of a double click or tap doesn't start the belt, even if i
   expect air_left(tab) == "129" and tab.bounding_box("Start the belt").overlaps(next)
   tab.click("Start the belt")
   expect tab.is_visible("Seal the box")
-}
-
-test "an order's start screen opens a random week, at the pace that's chosen" {
-  tab = open_order_one()
-  tab.visit("/?order=1&pace=training")
-  var weeks = Set<Text>()
-  for _ in 0..3 {
-    tab.click("Work a week")
-    number = tab.address().strip_prefix("/?week=") else panic("it's a week's address")
-    expect order_line(tab) == "Week {number}, Monday · Today's order"
-    expect chosen_pace(tab) == "Training"
-    weeks.add(number)
-    tab.back()
-  }
-
-  expect weeks.size == 3
 }

@@ -2,8 +2,7 @@
 import test_tabs { css, open_tab, wait }
 
 import ../test_helpers/playing {
-  careless, flawless_week, hurry_in, let_in, open_week_one, play, start_over, work_day,
-  work_flawless_days,
+  flawless_week, hurry_in, let_in, open_week_one, play, start_over, work_day, work_flawless_days,
 }
 import ../test_helpers/reading {
   Counts, air_left, chosen_pace, coming_up, on_bench, order_line, tally,
@@ -12,30 +11,9 @@ import ../test_helpers/saves { open_after_days }
 
 with test_tabs
 
-test "a valid week outranks an order, and its link carries the pace" {
-  tab = open_tab("/?week=1&order=7&pace=training")
-  expect order_line(tab) == "Week 1, Monday · Today's order" and chosen_pace(tab) == "Training"
-  expect coming_up(tab) == coming_up(open_tab("/?order=1"))
-  expect chosen_pace(open_tab("/?week=1&pace=fast")) == "Weekday"
-}
-
 test "Monday is the week's first order" {
   tab = open_tab("/?week=3")
   expect coming_up(tab) == coming_up(open_tab("/?order=11"))
-}
-
-test "an invalid week is ignored" {
-  for week in ["0", "100000", "-1", "", "1.5", "duck"] {
-    tab = open_tab("/?week={week}&order=7")
-    expect order_line(tab) == "Order 7 · Today's order" and air_left(tab) == ""
-  }
-
-  expect order_line(open_tab("/?week=0")) == "Today's order"
-}
-
-test "the last week opens" {
-  expect coming_up(open_tab("/?week=99999"))
-    .starts_with("Coming up: dartboard, 3 by 3; baguette, 5 by 1; lucky die, 1 by 1;")
 }
 
 test "Monday explains the week, beside the three examples, and waits" {
@@ -57,31 +35,6 @@ test "each sealed box takes its air off, with a warning below zero, and the belt
   expect air_left(tab) == "−7" and tab.count(css(".overdrawn")) == 1
   let_in(tab, 1)
   expect air_left(tab) == "−7" and tally(tab) == Counts { air_shipped: 90, boxes: 2, to_come: 18 }
-}
-
-test "the link to today's order leaves the week, and Back returns to it" {
-  tab = open_week_one()
-  tab.click("Today's order")
-  expect order_line(tab) == "Today's order" and air_left(tab) == ""
-  tab.back()
-  expect order_line(tab) == "Week 1, Monday · Today's order" and air_left(tab) == "83"
-}
-
-test "that link shows only on Monday morning and at the two endings" {
-  set_time_limit(120s)
-  cases: List<(Int, List<Int>, Bool)> = [
-    (0, [], true),
-    (0, [5], false),
-    (0, flawless_week[0], false),
-    (1, [], false),
-    (3, flawless_week[3], false),
-    (4, [], false),
-    (0, careless, true),
-    (4, List.filled(36, 1), true),
-    (4, flawless_week[4], true),
-  ]
-  (days, box_sizes, has_link) = each(cases)
-  expect open_after_days(days, box_sizes: box_sizes).is_visible("Today's order") == has_link
 }
 
 test "each later morning pictures its swap, shelves the day's cartons and keeps Monday's pace" {

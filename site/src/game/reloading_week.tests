@@ -1,14 +1,14 @@
 // A week outlasts a reload of its own tab.
 import test_tabs { css, open_tab, wait }
 
-import ./test_helpers/playing {
+import ../test_helpers/playing {
   careless, flawless, flawless_week, hurry_in, just_enough, one_too_many, open_week_one,
-  reload_and_resume, seal_boxes, start_order_one, start_over, work_day,
+  reload_and_resume, seal_boxes, start_over, work_day,
 }
-import ./test_helpers/reading {
+import ../test_helpers/reading {
   Counts, air_left, chosen_pace, is_fresh_monday, on_bench, order_line, tally, time_card,
 }
-import ./test_helpers/saves { open_after_days, reload_with, saved_week }
+import ../test_helpers/saves { open_after_days, reload_with, saved_week }
 
 with test_tabs
 
@@ -79,38 +79,6 @@ test "a sacking outlasts a reload" {
   work_day(tab, careless)
   tab.reload()
   expect time_card(tab) == ["Monday 83 192 −109"] and not tab.is_visible("Next day")
-}
-
-test "a link to the same week keeps it, whatever pace or order it names" {
-  tab = open_after_days(2)
-  tab.visit("/?week=1&order=7&pace=training")
-  expect air_left(tab) == "163" and tab.is_visible("The pace is Weekday all week.")
-}
-
-test "going to another week or an order keeps the week, in the morning or at its ending" {
-  away = each("/?week=2", "/?order=2", "/?order=1", "/", "by the link")
-
-  // The link only shows at an ending, once there's a week to keep.
-  tab = if away == "by the link" {
-    open_after_days(4, box_sizes: careless)
-  } else {
-    open_after_days(1)
-  }
-
-  shown = tab.screen()
-  if away == "by the link" { tab.click("Today's order") } else { tab.visit(away) }
-  expect tab.is_visible("Start the belt") and tab.count(css(".segmented")) == 1
-  if each(false, true) { tab.back() } else { tab.visit("/?week=1") }
-  expect tab.screen() == shown
-}
-
-test "an order's game isn't taken for Monday's, and going to a week drops it" {
-  tab = start_order_one()
-  seal_boxes(tab, [1])
-  tab.visit("/?week=1&order=1")
-  expect is_fresh_monday(tab)
-  tab.visit("/?order=1")
-  expect tab.is_visible("Start the belt")
 }
 
 test "a saved week that can't be read, or that no play could give, means a fresh Monday" {

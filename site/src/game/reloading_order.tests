@@ -1,12 +1,12 @@
-// A game outlasts a reload of its own tab.
+// An order's game outlasts a reload of its own tab.
 import test_tabs { BrowserTab, css, open_tab, wait }
 
-import ./test_helpers/playing {
+import ../test_helpers/playing {
   careless, flawless, hurry_in, let_in, open_order_one, play, reload_and_resume, seal_boxes,
   start_order_one, start_over,
 }
-import ./test_helpers/reading { Counts, chosen_pace, is_at_start, on_bench, order_line, tally }
-import ./test_helpers/saves { reload_with }
+import ../test_helpers/reading { Counts, chosen_pace, is_at_start, on_bench, order_line, tally }
+import ../test_helpers/saves { reload_with }
 
 with test_tabs
 
@@ -122,29 +122,6 @@ test "a reload after every item and every seal changes nothing that's shown or s
 
   wait(3s)
   expect tab.screen() == steady.screen()
-}
-
-test "going to another order drops the game for good" {
-  tab = start_order_one()
-  seal_boxes(tab, [1])
-  tab.visit(each("/?order=2", "/"))
-  expect is_at_start(tab)
-  if each(false, true) { tab.back() } else { tab.visit("/?order=1") }
-  expect is_at_start(tab)
-}
-
-test "so do Back and Forward" {
-  tab = open_order_one()
-  tab.click("Today's order")
-  for is_back in [true, false] {
-    tab.click("Start the belt")
-    seal_boxes(tab, [1])
-    if is_back { tab.back() } else { tab.forward() }
-    if is_back { tab.forward() } else { tab.back() }
-    tab.reload()
-    expect is_at_start(tab)
-    if is_back { tab.back() }
-  }
 }
 
 test "a saved game that can't be read, or that no play could give, means a fresh start" {

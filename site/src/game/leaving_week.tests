@@ -2,11 +2,13 @@
 import random
 import test_tabs { BrowserTab, css, wait }
 
-import ./test_helpers/playing { flawless_week, hurry_in, open_week_one, play, seal_boxes }
-import ./test_helpers/reading {
+import ../test_helpers/playing {
+  careless, flawless_week, hurry_in, open_week_one, play, seal_boxes,
+}
+import ../test_helpers/reading {
   air_left, is_fresh_monday, is_paused_on_friday, on_bench, order_line,
 }
-import ./test_helpers/saves { open_after_days, open_friday }
+import ../test_helpers/saves { open_after_days, open_friday }
 
 with test_tabs
 
@@ -45,6 +47,29 @@ test "a look at another week or an order keeps the week, and starting its belt d
   tab.click("Start the belt")
   tab.visit("/?week=1")
   expect is_fresh_monday(tab)
+}
+
+test "a link to the same week keeps it, whatever pace or order it names" {
+  tab = open_after_days(2)
+  tab.visit("/?week=1&order=7&pace=training")
+  expect air_left(tab) == "163" and tab.is_visible("The pace is Weekday all week.")
+}
+
+test "going to another week or an order keeps the week, in the morning or at its ending" {
+  away = each("/?week=2", "/?order=2", "/?order=1", "/", "by the link")
+
+  // The link only shows at an ending, once there's a week to keep.
+  tab = if away == "by the link" {
+    open_after_days(4, box_sizes: careless)
+  } else {
+    open_after_days(1)
+  }
+
+  shown = tab.screen()
+  if away == "by the link" { tab.click("Today's order") } else { tab.visit(away) }
+  expect tab.is_visible("Start the belt") and tab.count(css(".segmented")) == 1
+  if each(false, true) { tab.back() } else { tab.visit("/?week=1") }
+  expect tab.screen() == shown
 }
 
 table Place  | address: Str {
@@ -135,7 +160,7 @@ test "after a random trip, the week is as it was left, unless another belt was s
   take_trip(List.filled_by(12, _ => steps[dice.below(steps.size)]))
 }
 
-test "so it is after each way of leaving it and coming back" {
+test "a week is as it was after each way of leaving it and coming back, unless a belt was started" {
   set_time_limit(120s)
   away = each(Step.back, :forward, :visit(:other_week), :visit(:its_order), :visit(:today))
   home = if away == :back { Step.forward } else { :back }
