@@ -1,7 +1,6 @@
 import test_tabs { css, open_tab, wait }
 
 import ./test_helpers/playing { let_in, open_order_one, start_order_one }
-import ./test_helpers/pressing { press }
 import ./test_helpers/reading { Counts, coming_up, on_bench, tally }
 
 with test_tabs
@@ -107,13 +106,4 @@ test "the carton is ruled into whole squares, each with a bubble for its air" {
     corners = path.split('M').list()[1..].map(shape => Text(shape.cut('h').0.cut('m').0))
     expect corners == ["0 0", "10 0", "20 0", "0 10", "10 10", "20 10"]
   }
-}
-
-test "a click that begins just before the television arrives keeps it out" {
-  tab = start_order_one()
-  let_in(tab, 5)
-  wait(2900ms)
-  expect on_bench(tab) == "Hatbox · 2 air"
-  press(tab, "Seal the box", :mouse, held_for: 200ms)
-  expect tally(tab) == Counts { air_shipped: 2, boxes: 1, to_come: 30 }
 }

@@ -106,7 +106,7 @@ test "after midnight, an unfinished game comes back under its number, until it's
   expect order_line(tab) == "Today's order" and is_at_start(tab)
 }
 
-test "a game that was begun by the link to today's order, in a page left open overnight, comes back" {
+test "a game begun by the link to today's order, in a page left open overnight, comes back" {
   tab = open_at("/")
   wait(24h)
   tab.click("Today's order")

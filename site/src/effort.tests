@@ -85,7 +85,7 @@ test "working out the best possible takes limited work" (number: OrderNumber, sh
   expect is_quick_to_review(orders.items_for(number), shelf)
 }
 
-test "it does even if the goods that are slowest to pack all come together" {
+test "the best possible takes limited work, even if the slowest goods to pack all come together" {
   var goods: List<Good> = [
     :gnome, :toaster, :plunger, :banana, :banana, :lava_lamp, :gnome, :toaster, :plunger,
     :lava_lamp, :duck, :duck, :clock, :clock, :doughnut, :doughnut,

@@ -2,12 +2,12 @@ import ./goods { numbered }
 import ./orders { OrderNumber }
 import ./shift { Shift }
 
-test "it passes up a perfect box if that would strand the next item" {
+test "the best possible passes up a perfect box if that would strand the next item" {
   parcels = best_parcels(numbered([:duck, :sardines, :plunger]), :usual)
   expect parcels.map(parcel => parcel.air()) == [2]
 }
 
-test "of two ways with no air, it takes the one with fewer boxes" {
+test "of two ways with no air, the best possible is the one with fewer boxes" {
   expect best_parcels(numbered([:toaster, :gnome]), :usual).size == 1
 }
 
@@ -25,13 +25,16 @@ fn air_when_played(order: [Item], shelf: Shelf, presses: Int) -> Int {
   total_air(played.sealed)
 }
 
-test "it matches the best of all the ways to play nine items" (number: OrderNumber, shelf: Shelf) {
+test "the best possible matches the best of all the ways to play nine items" (
+  number: OrderNumber,
+  shelf: Shelf,
+) {
   order = orders.items_for(number)[..9]
   totals = List.filled_by(256, presses => air_when_played(order, shelf, presses))
   expect totals.min() == total_air(best_parcels(order, shelf))
 }
 
-test "it will use all eight lines of the slip" {
+test "the best possible will use all eight lines of the slip" {
   order = numbered([:die, :battery, :die, :battery, :sardines, :sardines, :sardines, :plunger])
   expect best_parcels(order, :usual).map(parcel => parcel.air()) == [0]
 }

@@ -42,18 +42,7 @@ test "a pause holds the belt, and the Space that ends it doesn't seal" {
   expect on_bench(tab) == "Shoebox · 5 air"
 }
 
-test "holding Space down seals just once" {
-  tab = start_order_one()
-  let_in(tab, 1)
-  tab.key_down("space")
-  let_in(tab, 1)
-  tab.key_repeat("space")
-  tab.key_up("space")
-  expect tally(tab) == Counts { air_shipped: 3, boxes: 1, to_come: 34 }
-    and on_bench(tab) == "Tiddler · 2 air"
-}
-
-test "P ends a pause too, and so does Escape" {
+test "P and Escape each end a pause" {
   tab = start_order_one()
   for key in ["p", "escape"] {
     tab.press("p")
@@ -61,13 +50,4 @@ test "P ends a pause too, and so does Escape" {
     tab.press(key)
     expect not tab.is_visible("Tea break")
   }
-}
-
-test "holding Enter on the button seals just once" {
-  tab = start_order_one()
-  let_in(tab, 1)
-  tab.key_down("enter")
-  let_in(tab, 1)
-  tab.key_repeat("enter")
-  expect tally(tab) == Counts { air_shipped: 3, boxes: 1, to_come: 34 }
 }

@@ -19,7 +19,7 @@ test "having enough squares isn't enough" {
   expect not fits([:dartboard, :dartboard], :hatbox)
 }
 
-test "he finds the pinwheel that leaves the middle square for a battery" {
+test "the packer finds the pinwheel that leaves the middle square for a battery" {
   pieces = arrange(numbered([:toaster, :gnome, :battery, :toaster, :gnome]), :hatbox)
     else panic("they fit")
   expect pieces.any(piece => piece.item.good == :battery and piece.covers(2, 2))
@@ -68,7 +68,9 @@ fn with_block(
   taken
 }
 
-test "he finds a layout just when the slow model says that there is one" (offered: [Good; 8]) {
+test "the packer finds a layout just when the slow model says that there is one" (
+  offered: [Good; 8],
+) {
   for carton in Carton.all.filter(carton => carton != :behemoth) {
     // Goods that have too many squares are passed over, so that the carton ends up nearly full.
     var goods = List<Good>(), spare = carton.width * carton.height
@@ -85,12 +87,12 @@ test "he finds a layout just when the slow model says that there is one" (offere
   }
 }
 
-test "he and the slow model agree that a Hatbox won't take five goods of 2×2" {
+test "the packer and the slow model agree that a Hatbox won't take five goods of 2×2" {
   goods: List<Good> = [:clock, :clock, :die, :duck, :duck, :die, :battery, :doughnut]
   expect not fits(goods, :hatbox) and not can_fill(goods, :hatbox, Set(), 2)
 }
 
-test "he and the slow model agree on the Behemoth, even when it's filled to the last square" {
+test "the packer and the slow model agree on the Behemoth, even when it has no square to spare" {
   largest: List<Good> = [
     :television, :television, :trumpet, :trumpet, :dartboard, :dartboard, :boombox, :boombox,
   ]

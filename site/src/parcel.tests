@@ -18,7 +18,7 @@ test "the shape of the goods decides the carton, as well as their size" {
   expect carton_and_air([:television, :dartboard]) == some((Carton.behemoth, 67))
 }
 
-test "he uses the cartons on the shelf, and no others" {
+test "the packer uses the cartons on the shelf, and no others" {
   three: List<Good> = [:hot_sauce, :banana, :dartboard]
   expect carton_and_air(three) == some((Carton.hatbox, 11))
   expect carton_and_air(three, shelf: :tuesday) == some((Carton.drawer, 4))

@@ -16,7 +16,7 @@ test "an old game or week opens with \"Take it out\" unspent, and once it's spen
   expect read_week(json.encode(SavedWeek(Week(1), false, belt))) == belt
 }
 
-test "it can't have been spent in a game where no box stops just short of a Behemoth" {
+test "\"Take it out\" can't have been spent if no box stops just short of a Behemoth" {
   cases: List<(List<Int>, Int, Bool)> = [
     ([], 0, false),
     ([], 6, false),

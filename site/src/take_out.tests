@@ -1,3 +1,4 @@
+// The rule of "Take it out", on a belt with no page. Its button is in views/take_out_button.tests.
 import ./belt { Belt }
 import ./goods { Good }
 import ./orders { OrderNumber }
@@ -31,7 +32,7 @@ test "the items that came after the television come out with it, and stay behind
   expect goods_on_bench(belt) == [:television, :sunglasses, :lava_lamp]
 }
 
-test "with no Behemoth open, nothing changes and nothing is spent" {
+test "with no Behemoth open, \"Take it out\" changes nothing and isn't spent" {
   // The ninth item makes the packer seal the Behemoth.
   arrived = each(0, 1, 5, 9)
   var belt = order_one_after(arrived)
@@ -39,7 +40,7 @@ test "with no Behemoth open, nothing changes and nothing is spent" {
   expect belt == order_one_after(arrived) and not belt.can_take_out()
 }
 
-test "the next item comes when it would have, hurried or not" {
+test "after \"Take it out\", the next item comes when it would have, hurried or not" {
   var left_in = order_one_after(6)
   left_in.advance(1000)
   if each(false, true) { left_in.hurry() }
@@ -55,7 +56,7 @@ test "the next item comes when it would have, hurried or not" {
 type Press = nothing | seal | take_out
 
 // The model remembers what was on the bench before the Behemoth, where the code works it out again.
-test "in any play it works just once, and seals the last box that wasn't a Behemoth" (
+test "in any play, \"Take it out\" works once, and seals the last box that wasn't a Behemoth" (
   number: OrderNumber,
   shelf: Shelf,
   presses: [Press; 36],

@@ -59,3 +59,5 @@ pub fn is_paused_on_friday(tab: BrowserTab) -> Bool {
     and air_left(tab) == "203"
     and tally(tab) == Counts { air_shipped: 3, boxes: 2, to_come: 31 }
 }
+
+pub fn asks_to_start_over(tab: BrowserTab) -> Bool { tab.is_visible("Throw away this week?") }

@@ -12,7 +12,7 @@ test "someone who never presses gets everything delivered, mostly in Behemoths" 
   expect tab.texts(css(".sticker")) == ["48", "42", "42", "60", "0"]
 }
 
-test "a late press of Space leaves the result alone, and the order can be tried again" {
+test "Space at a delivery leaves the result alone, and the order can be tried again" {
   tab = start_order_one()
   play(tab, careless)
   tab.press("space")

@@ -36,7 +36,7 @@ test "with nothing left the week goes on, and a day can't be replayed alone" {
   expect air_left(tab) == "59"
 }
 
-test "with one square less it doesn't" {
+test "a day that ends one square below zero ends the week" {
   tab = open_week_one()
   work_day(tab, one_too_many)
   expect time_card(tab) == ["Monday 83 84 −1"] and not tab.is_visible("Next day")

@@ -40,7 +40,7 @@ test "the pile and its total of air show together" {
   expect windows_too_small_for(tab, ".delivered .walls, .note h2") == []
 }
 
-test "so do Friday's wider cartons, with the rest of the warehouse" {
+test "Friday's wider cartons show together with the rest of the warehouse" {
   set_time_limit(120s)
   tab = open_after_days(4)
   tab.set_reduced_motion(true)

@@ -24,7 +24,7 @@ test "a reload brings back the same layout" {
   expect drawn_box(tab, ".packing").rows == ["33..1", "22551", "22551", "44444", "44444"]
 }
 
-test "with the animations on, the pieces settle into that layout, and leave in it" {
+test "with the animations on, the pieces settle into the packer's layout, and leave in it" {
   tab = start_order_one()
   let_in(tab, 5)
   wait(500ms)

@@ -1,4 +1,5 @@
-// A press that was meant for the red button never throws the pile away.
+// A press in a delivery's first second may have been meant for the red button, so it never throws
+// the pile away.
 import test_tabs { BrowserTab, becomes_true, css, wait }
 
 import ../test_helpers/playing {
@@ -6,13 +7,13 @@ import ../test_helpers/playing {
 }
 import ../test_helpers/pressing { press, ways_to_press }
 import ../test_helpers/reading { air_left, order_line }
-import ../test_helpers/saves { open_after_days, reload_with, saved_week }
+import ../test_helpers/saves { open_after_days }
 
 with test_tabs
 
 fn shows_pile(tab: BrowserTab) -> Bool { tab.texts(css("h2 strong")) == ["13"] }
 
-test "a late tap on a tall phone leaves the pile, and a fresh one tries the order again" {
+test "an early tap at a delivery on a tall phone leaves the pile, and a fresh one tries again" {
   set_time_limit(120s)
   tab = start_order_one()
   tab.resize(390, 844)
@@ -54,7 +55,7 @@ test "no press that begins in the delivery's first second dismisses it, and the 
   expect (tab.address() == "/?order=1") == (button == "Try it again")
 }
 
-test "nor does a finger that was down before the delivery appeared" {
+test "a finger that was down before the delivery appeared doesn't dismiss it" {
   set_time_limit(120s)
   tab = start_order_one()
   tab.resize(390, 844)
@@ -69,7 +70,7 @@ test "nor does a finger that was down before the delivery appeared" {
   expect tab.is_visible("Start the belt")
 }
 
-test "the same goes for each button that leaves a week's delivery" {
+test "no press that begins in the first second of a week's delivery leaves it, and the next does" {
   set_time_limit(120s)
   (button, means) = (each("Next day", "New week", "Try the week again"), each(ways_to_press))
   box_sizes = if button == "Next day" { just_enough } else { one_too_many }
@@ -103,30 +104,4 @@ test "an early press on Next day does nothing, and a double click goes on by one
   tab.reload()
   expect order_line(tab) == "Week 1, Tuesday" and air_left(tab) == "129"
   expect tab.is_visible("Start the belt") and tab.is_visible("The pace is Black Friday all week.")
-}
-
-test "the second half of a double click or tap doesn't start the belt, even if it lands there" {
-  set_time_limit(120s)
-  tab = open_after_days(1)
-  tab.resize(390, 750)
-  red = tab.bounding_box("Start the belt")
-  reload_with(tab, saved_week([], flawless))
-  wait(2s)
-  tab.scroll_by(css("html"), 0.0, tab.bounding_box("Next day").y - red.y)
-  next = tab.bounding_box("Next day")
-  expect (next.y - red.y).abs() < 2.0
-  if each(false, true) {
-    tab.double_click("Next day")
-  } else {
-    tab.finger_down("Next day", 40.0, 20.0)
-    tab.finger_up()
-    wait(100ms)
-    tab.finger_down("Start the belt", next.x - red.x + 40.0, 20.0)
-    tab.finger_up()
-  }
-
-  wait(1s)
-  expect air_left(tab) == "129" and tab.bounding_box("Start the belt").overlaps(next)
-  tab.click("Start the belt")
-  expect tab.is_visible("Seal the box")
 }

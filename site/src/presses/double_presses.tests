@@ -1,10 +1,11 @@
-// The second half of a double press on "Back to work" does nothing, and any other press counts.
+// The second half of a double press on "Back to work" or "Next day" does nothing, and any other
+// press counts.
 import test_tabs { BrowserTab, css, wait }
 
-import ../test_helpers/playing { hurry_in, open_order_one, start_order_one }
+import ../test_helpers/playing { flawless, hurry_in, open_order_one, start_order_one }
 import ../test_helpers/pressing { Spot, pointers, press }
-import ../test_helpers/reading { Counts, on_bench, tally }
-import ../test_helpers/saves { old_saved_order, reload_with }
+import ../test_helpers/reading { Counts, air_left, on_bench, tally }
+import ../test_helpers/saves { old_saved_order, open_after_days, reload_with, saved_week }
 
 with test_tabs
 
@@ -45,7 +46,7 @@ test "a double tap on Back to work leaves the Behemoth open, for the television 
   expect tally(tab) == television_out and on_bench(tab) == "Shoebox · 0 air"
 }
 
-test "so does a double click, where the button lies over the red one" {
+test "a double click on Back to work leaves the Behemoth open, where it lies over the red button" {
   set_time_limit(120s)
   tab = pause_with_behemoth(1920, 950)
   (button, red) = (tab.bounding_box("Back to work"), tab.bounding_box(css(".big")))
@@ -60,7 +61,7 @@ test "so does a double click, where the button lies over the red one" {
   expect runs_with_behemoth(tab)
 }
 
-test "after one tap, a key, a tap elsewhere or a later tap on the same spot seals" {
+test "after one tap on Back to work, a key, a tap elsewhere or a later tap there seals" {
   set_time_limit(120s)
   tab = pause_with_behemoth(390, 844)
   spot = middle_of(tab, "Back to work")
@@ -92,7 +93,7 @@ fn nearest_in(tab: BrowserTab, target: Str, spot: Spot) -> Spot {
   }
 }
 
-test "the second half does nothing on any control, by mouse or finger, however long it's held" {
+test "the second half of a double press does nothing on any control, however it's made or held" {
   set_time_limit(120s)
 
   // Each control is beside "Back to work" in its window. Pause is only if the window changes.
@@ -127,7 +128,7 @@ test "the second half does nothing on any control, by mouse or finger, however l
   }
 }
 
-test "a press is the second half just if it's within half a second and 40 pixels of the first" {
+test "the halves of a double press are within half a second and 40 pixels of each other" {
   set_time_limit(120s)
   pointer = each(pointers)
   tab = open_order_one()
@@ -152,7 +153,7 @@ test "a press is the second half just if it's within half a second and 40 pixels
   }
 }
 
-test "a press on another button counts at once, as does a click alone, or a tap after a key" {
+test "after Back to work, another button, a click alone or a tap after a key counts at once" {
   set_time_limit(120s)
   tab = open_order_one()
   tab.resize(390, 844)
@@ -172,4 +173,30 @@ test "a press on another button counts at once, as does a click alone, or a tap 
   tab.press("enter")
   press(tab, css("main"), :finger, at: spot)
   expect tally(tab) == behemoth_shipped
+}
+
+test "a double press on Next day doesn't start the belt, even if its second half lands there" {
+  set_time_limit(120s)
+  tab = open_after_days(1)
+  tab.resize(390, 750)
+  red = tab.bounding_box("Start the belt")
+  reload_with(tab, saved_week([], flawless))
+  wait(2s)
+  tab.scroll_by(css("html"), 0.0, tab.bounding_box("Next day").y - red.y)
+  next = tab.bounding_box("Next day")
+  expect (next.y - red.y).abs() < 2.0
+  if each(false, true) {
+    tab.double_click("Next day")
+  } else {
+    tab.finger_down("Next day", 40.0, 20.0)
+    tab.finger_up()
+    wait(100ms)
+    tab.finger_down("Start the belt", next.x - red.x + 40.0, 20.0)
+    tab.finger_up()
+  }
+
+  wait(1s)
+  expect air_left(tab) == "129" and tab.bounding_box("Start the belt").overlaps(next)
+  tab.click("Start the belt")
+  expect tab.is_visible("Seal the box")
 }

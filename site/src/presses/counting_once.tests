@@ -2,7 +2,7 @@
 import test_tabs { BrowserTab, css, wait }
 
 import ../test_helpers/playing { hurry_in, let_in, start_order_one }
-import ../test_helpers/pressing { Means, begin_press, end_press }
+import ../test_helpers/pressing { Means, begin_press, end_press, press }
 import ../test_helpers/reading { Counts, on_bench, tally }
 
 with test_tabs
@@ -45,6 +45,44 @@ test "\"Take it out\" counts as it goes down, so one that's too early is never s
   let_in(tab, 1)
   end_press(tab, means)
   expect tab.texts(css(".slip")) == [left_on_bench] and tab.is_visible(label)
+}
+
+test "a click that begins just before the television arrives keeps it out" {
+  tab = start_order_one()
+  let_in(tab, 5)
+  wait(2900ms)
+  expect on_bench(tab) == "Hatbox · 2 air"
+  press(tab, "Seal the box", :mouse, held_for: 200ms)
+  expect tally(tab) == Counts { air_shipped: 2, boxes: 1, to_come: 30 }
+}
+
+test "holding Space down seals just once" {
+  tab = start_order_one()
+  let_in(tab, 1)
+  tab.key_down("space")
+  let_in(tab, 1)
+  tab.key_repeat("space")
+  tab.key_up("space")
+  expect tally(tab) == Counts { air_shipped: 3, boxes: 1, to_come: 34 }
+    and on_bench(tab) == "Tiddler · 2 air"
+}
+
+test "holding Enter on the button seals just once" {
+  tab = start_order_one()
+  let_in(tab, 1)
+  tab.key_down("enter")
+  let_in(tab, 1)
+  tab.key_repeat("enter")
+  expect tally(tab) == Counts { air_shipped: 3, boxes: 1, to_come: 34 }
+}
+
+test "a Backspace that's held from before the Behemoth doesn't spend \"Take it out\"" {
+  tab = start_order_one()
+  hurry_in(tab, 5)
+  tab.key_down("backspace")
+  let_in(tab, 1)
+  tab.key_repeat("backspace")
+  expect on_bench(tab) == "Behemoth · 53 air" and tab.is_enabled("Take it out")
 }
 
 test "the mouse's other button is no press" {

@@ -1,12 +1,12 @@
 // "Take it out" on the page: once in an order, and once on each day of a week.
 import test_tabs { BrowserTab, css, wait }
 
-import ./test_helpers/playing {
-  flawless, hurry_in, let_in, open_at, open_order_one, open_week_one, play, reload_and_resume,
-  seal_boxes, start_order_one, start_over,
+import ../test_helpers/playing {
+  flawless, hurry_in, open_at, open_order_one, open_week_one, play, reload_and_resume, seal_boxes,
+  start_order_one, start_over,
 }
-import ./test_helpers/reading { Counts, air_left, on_bench, order_line, tally, time_card }
-import ./test_helpers/saves { old_saved_order, old_saved_week, open_after_days, reload_with }
+import ../test_helpers/reading { Counts, air_left, on_bench, order_line, tally, time_card }
+import ../test_helpers/saves { old_saved_order, old_saved_week, open_after_days, reload_with }
 
 with test_tabs
 
@@ -40,7 +40,7 @@ fn expect_backspace_to_do_nothing(tab: BrowserTab) {
   expect tab.attribute(css(".take-out"), "aria-disabled") == "true"
 }
 
-test "the start screen and each morning explain it, beside the button" {
+test "the start screen and each morning explain \"Take it out\", beside its button" {
   (tab, how_often) = match each("order", "Monday", "Tuesday") {
     "order" => (open_order_one(), "Once in an order")
     "Monday" => (open_week_one(), "Once a day")
@@ -62,7 +62,7 @@ test "the television comes out of the Behemoth, and the order can still be flawl
   expect tab.texts(css(".stars")) == ["★★★★★"] and order_line(tab).contains("Your best: 13 air")
 }
 
-test "it does nothing and spends nothing until a Behemoth is open and the belt is running" {
+test "\"Take it out\" does and spends nothing until a Behemoth is open and the belt is running" {
   set_time_limit(120s)
   tab = open_order_one()
   tab.set_frame_rate(10)
@@ -92,7 +92,7 @@ test "it does nothing and spends nothing until a Behemoth is open and the belt i
   expect tally(tab) == Counts { air_shipped: 2, boxes: 2, to_come: 30 }
 }
 
-test "it stays spent after a reload, and trying again gives it back" {
+test "\"Take it out\" stays spent after a reload, and trying again gives it back" {
   set_time_limit(120s)
   tab = start_order_one()
   take_television_out(tab)
@@ -111,7 +111,7 @@ test "it stays spent after a reload, and trying again gives it back" {
   take_television_out(tab)
 }
 
-test "so does starting over, in an order or a week" {
+test "starting over gives \"Take it out\" back, in an order or a week" {
   tab = if each(false, true) { open_order_one() } else { open_week_one() }
   tab.set_frame_rate(10)
   for _ in 0..2 {
@@ -122,7 +122,7 @@ test "so does starting over, in an order or a week" {
   }
 }
 
-test "pressed an item late, it keeps the items in their order" {
+test "\"Take it out\" keeps the items in their order when it's pressed an item late" {
   tab = start_order_one()
   hurry_in(tab, 7)
   tab.press("backspace")
@@ -131,16 +131,7 @@ test "pressed an item late, it keeps the items in their order" {
     == "Hatbox with television, pair of shades and 11 squares of air"
 }
 
-test "a Backspace that's held from before the Behemoth doesn't spend it" {
-  tab = start_order_one()
-  hurry_in(tab, 5)
-  tab.key_down("backspace")
-  let_in(tab, 1)
-  tab.key_repeat("backspace")
-  expect on_bench(tab) == "Behemoth · 53 air" and tab.is_enabled("Take it out")
-}
-
-test "each day of a week has its own" {
+test "each day of a week has its own \"Take it out\"" {
   set_time_limit(120s)
   tab = open_week_one()
   tab.click("Start the belt")
@@ -160,7 +151,7 @@ test "each day of a week has its own" {
   expect air_left(tab) == "129"
 }
 
-test "an unused one doesn't carry over, and a reload doesn't give the day another" {
+test "an unused \"Take it out\" doesn't carry over, and a reload doesn't give the day another" {
   tab = open_after_days(1)
   tab.click("Start the belt")
   hurry_in(tab, 7)
@@ -192,7 +183,7 @@ test "the last item can come out, and the packer seals it at the usual moment" {
   expect tab.texts(css(".ending h2")) == ["Kept the job with 171 air left"]
 }
 
-test "a game or a week from before there was such a button has it unspent" {
+test "a game or a week that was saved before there was a \"Take it out\" has it unspent" {
   (address, saved) = each(("/?order=1", old_saved_order), ("/?week=1", old_saved_week))
   tab = open_at(address)
   reload_with(tab, saved)
@@ -201,7 +192,7 @@ test "a game or a week from before there was such a button has it unspent" {
   expect is_television_out(tab)
 }
 
-test "two tabs that play the same order at once each have their own" {
+test "two tabs that play the same order at once each have their own \"Take it out\"" {
   (one, other) = (start_order_one(), start_order_one())
   for tab in [one, other] { take_television_out(tab) }
   other.press("p")
