@@ -241,3 +241,23 @@ test "a game from an old link isn't taken for the daily one that the page had be
   tab.visit("/")
   expect order_line(tab) == "Today's order" and paused_game(tab) is none
 }
+
+fn pause_daily_game_overnight() -> BrowserTab {
+  tab = open_at("/")
+  ship_a_box(tab)
+  wait(24h)
+  tab
+}
+
+test "an unfinished daily game comes back at an address whose order and week are both invalid" {
+  tab = pause_daily_game_overnight()
+  tab.visit("/?order=duck&week=0")
+  expect paused_game(tab) == "Order 20270301: 1 shipped, 34 to come"
+}
+
+test "a look at a week drops an unfinished daily game" {
+  tab = pause_daily_game_overnight()
+  tab.visit("/?week=1")
+  tab.visit("/")
+  expect order_line(tab) == "Today's order" and is_at_start(tab)
+}

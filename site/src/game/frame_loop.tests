@@ -1,5 +1,5 @@
 // How the belt keeps time, and when it stops.
-import test_tabs { css, wait }
+import test_tabs { becomes_true, css, wait }
 
 import ../test_helpers/playing { hurry_in, let_in, start_order_one }
 import ../test_helpers/reading { Counts, on_bench, tally }
@@ -47,4 +47,21 @@ test "nothing can pause the last box on its way to the door" {
   tab.press("p")
   wait(2s)
   expect tab.texts(css("h2 strong")) == ["192"]
+}
+
+test "a pause keeps the wait for the next item where it was, and keeps a hurry" {
+  tab = start_order_one()
+  wait(3s)
+  tab.press("p")
+  wait(1m)
+  expect on_bench(tab) == ""
+  tab.click("Back to work")
+  expect becomes_true(700ms, () => on_bench(tab) == "Tiddler · 3 air")
+
+  tab.press("left")
+  tab.press("p")
+  wait(1m)
+  expect on_bench(tab) == "Tiddler · 3 air"
+  tab.click("Back to work")
+  expect becomes_true(600ms, () => on_bench(tab) == "Shoebox · 5 air")
 }

@@ -3,7 +3,7 @@ import random
 import test_tabs { BrowserTab, css, wait }
 
 import ../test_helpers/playing {
-  careless, flawless_week, hurry_in, open_week_one, play, seal_boxes,
+  careless, flawless_week, hurry_in, open_week_one, play, seal_boxes, work_day,
 }
 import ../test_helpers/reading {
   air_left, is_fresh_monday, is_paused_on_friday, on_bench, order_line,
@@ -70,6 +70,21 @@ test "going to another week or an order keeps the week, in the morning or at its
   expect tab.is_visible("Start the belt") and tab.count(css(".segmented")) == 1
   if each(false, true) { tab.back() } else { tab.visit("/?week=1") }
   expect tab.screen() == shown
+}
+
+test "a finished week's ending comes back after a look at a new week" {
+  set_time_limit(120s)
+  tab = open_after_days(4)
+  work_day(tab, flawless_week[4])
+  tab.click("Copy result")
+  expect tab.is_visible("Copied, with a link to this week.")
+  tab.click("New week")
+  number = tab.address().strip_prefix("/?week=") else panic("it's a week's address")
+  expect number != "1" and order_line(tab) == "Week {number}, Monday · Today's order"
+  expect tab.is_visible("Start the belt")
+  tab.back()
+  expect order_line(tab).starts_with("Week 1, Friday")
+  expect tab.texts(css(".ending h2")) == ["Kept the job with 180 air left"]
 }
 
 table Place  | address: Str {

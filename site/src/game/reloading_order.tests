@@ -69,6 +69,17 @@ test "a game is under way before its first item, and any key that ends a pause r
   expect tally(tab) == Counts { air_shipped: 3, boxes: 1, to_come: 35 }
 }
 
+test "after a reload, the wait for the next item begins again, unhurried" {
+  tab = start_order_one()
+  wait(3s)
+  tab.press("left")
+  reload_and_resume(tab)
+  wait(3s)
+  expect on_bench(tab) == ""
+  wait(700ms)
+  expect tab.name_of(css(".bench svg")) == "Tiddler with banana and 3 squares of air"
+}
+
 test "a finished game comes back as its delivery, and nonsense in its place costs no record" {
   tab = start_order_one()
   wait(100s)
@@ -122,6 +133,14 @@ test "a reload after every item and every seal changes nothing that's shown or s
 
   wait(3s)
   expect tab.screen() == steady.screen()
+}
+
+test "a tab stores an order's game in just this form" {
+  tab = start_order_one()
+  hurry_in(tab, 6)
+  tab.press("backspace")
+  expect tab.stored(:session, "game")
+    == `{"order":1,"is_daily":false,"pace":"weekday","box_sizes":[5],"on_bench":1,"has_taken_out":true}`
 }
 
 test "a saved game that can't be read, or that no play could give, means a fresh start" {

@@ -3,7 +3,7 @@ import test_tabs { css, open_tab, wait }
 
 import ../test_helpers/playing {
   careless, flawless, flawless_week, hurry_in, just_enough, one_too_many, open_week_one,
-  reload_and_resume, seal_boxes, start_over, work_day,
+  reload_and_resume, seal_boxes, start_over, work_day, work_flawless_days,
 }
 import ../test_helpers/reading {
   Counts, air_left, chosen_pace, is_fresh_monday, on_bench, order_line, tally, time_card,
@@ -79,6 +79,26 @@ test "a sacking outlasts a reload" {
   work_day(tab, careless)
   tab.reload()
   expect time_card(tab) == ["Monday 83 192 −109"] and not tab.is_visible("Next day")
+}
+
+test "a tab stores a week in just this form, and opens it again" {
+  set_time_limit(120s)
+  saved = `{"week":1,"pace":"black_friday","earlier_days":[[5,1,2,5,3,1,3,3,2,7,4]],`
+    + `"is_morning":false,"box_sizes":[6],"on_bench":1,"has_taken_out":true}`
+  tab = open_week_one()
+  tab.click("Black Friday")
+  work_flawless_days(tab, 1)
+  tab.click("Start the belt")
+  hurry_in(tab, 7)
+  tab.press("backspace")
+  expect tab.stored(:session, "game") == saved
+
+  other = open_week_one()
+  reload_with(other, saved)
+  expect order_line(other) == "Week 1, Tuesday" and other.is_visible("Tea break")
+  expect air_left(other) == "129"
+    and on_bench(other) == "Tiddler · 2 air"
+    and other.is_visible("Used")
 }
 
 test "a saved week that can't be read, or that no play could give, means a fresh Monday" {

@@ -1,6 +1,6 @@
 import test_tabs { css, wait }
 
-import ../test_helpers/playing { careless, flawless, play, start_order_one }
+import ../test_helpers/playing { careless, flawless, hurry_in, play, seal_boxes, start_order_one }
 import ../test_helpers/reading { belt_speed, nothing_packed, tally }
 
 with test_tabs
@@ -60,4 +60,18 @@ test "the review counts only the air that could have been avoided" {
   play(tab, flawless[..2] + [1, 1] + flawless[3..])
   expect tab.texts(css("h2 strong")) == ["19"] and tab.texts(css(".stars")) == ["★★★★★"]
   expect tab.texts(css("q")) == ["I shook every box, and barely heard a thing."]
+}
+
+test "the packer sees the last box off, and a screen reader is told of the pile and the stars" {
+  tab = start_order_one()
+  seal_boxes(tab, flawless[..10])
+  hurry_in(tab, 4)
+  expect tab.texts(css(".remark")) == ["That was the last item."] and belt_speed(tab) == "2.2×"
+  tab.press("space")
+  expect tab.texts(css(".remark")) == ["That's the lot. To the van!"]
+  wait(3s)
+  expect tab.name_of(css(".doorstep")) == "A doorstep with a pile of 11 boxes"
+  expect tab.name_of(css(".stars")) == "5 out of 5 stars"
+  tab.click("Copy result")
+  expect tab.is_visible("Copied, with a link to this order.")
 }
