@@ -27,33 +27,52 @@ pub type Belt {
   claim 0 <= @waited_ms < @pace.first_gap_ms
   claim if @has_taken_out { @shift.has_stopped_short() }
 
-pub fn Belt.new(order: [Item], shelf: Shelf, pace: Pace) -> Belt {
-  claim result.shift == Shift(order, shelf) and result.pace == pace
-  claim result.waited_ms == 0 and not result.is_hurried and not result.has_taken_out
-
-  Belt { shift: Shift(order, shelf), pace }
-}
-
-// Goes on from a shift, with a whole gap to wait for the next item.
-pub fn Belt.resume(shift: Shift, pace: Pace) -> Belt {
+// There's a whole gap to wait for the next item.
+pub fn Belt.new(shift: Shift, pace: Pace) -> Belt {
   claim result.shift == shift and result.pace == pace
   claim result.waited_ms == 0 and not result.is_hurried and not result.has_taken_out
 
   Belt { shift, pace }
 }
 
-// The same, for a game that was saved. It's none if nothing could have been taken out of that
-// shift.
-pub fn Belt.restore(shift: Shift, pace: Pace, has_taken_out: Bool) -> Belt? {
-  claim (result is none) == (has_taken_out and not shift.has_stopped_short())
+// All that a save has to keep of a belt. The layouts follow from the order's items, and the wait
+// for the next one begins again.
+pub data Progress { pace: Pace, box_sizes: List<Int>, on_bench: Int, has_taken_out: Bool }
+
+pub fn Belt.progress(self) -> Progress {
+  Progress {
+    pace: @pace,
+    box_sizes: @shift.box_sizes(),
+    on_bench: @shift.items_on_bench(),
+    has_taken_out: @has_taken_out,
+  }
+}
+
+// The belt that has got this far through an order. It's none if no play could have.
+pub fn Belt.resume(order: [Item], shelf: Shelf, progress: Progress) -> Belt? {
   claim if result is some(belt) {
-    belt.shift == shift and belt.pace == pace and belt.has_taken_out == has_taken_out
+    belt.shift.order == order
+      and belt.shift.shelf == shelf
+      and belt.progress() == progress
+      and belt.waited_ms == 0
+      and not belt.is_hurried
   }
 
-  claim if result is some(belt) { belt.waited_ms == 0 and not belt.is_hurried }
+  // Whatever has been played comes back, unless it's said to have spent "Take it out", and
+  // couldn't have.
+  claim every played: Shift {
+    if played.has_reached(order, shelf, progress.box_sizes, progress.on_bench) {
+      if progress.has_taken_out and not played.has_stopped_short() {
+        result is none
+      } else {
+        result?.shift == played
+      }
+    }
+  }
 
-  if has_taken_out and not shift.may_have_taken_out() { return none }
-  Belt { shift, pace, has_taken_out }
+  shift = try Shift.resume(order, shelf, progress.box_sizes, progress.on_bench)
+  if progress.has_taken_out and not shift.may_have_taken_out() { return none }
+  Belt { ..Belt(shift, progress.pace), has_taken_out: progress.has_taken_out }
 }
 
 fn Belt.gap_ms(self) -> Int {

@@ -1,7 +1,7 @@
 import ./goods { numbered }
 import ./orders
 
-fn two_items() -> Belt { Belt(numbered([:duck, :sardines]), :usual, :weekday) }
+fn two_items() -> Belt { Belt(Shift(numbered([:duck, :sardines]), :usual), :weekday) }
 
 test "the gaps shrink, and the last parcel is shown for one more before it's sealed" {
   var belt = two_items()
@@ -39,7 +39,7 @@ test "hurrying lasts for one item, however often it's asked for" {
 
 test "the belt speeds up with every item, at every pace" {
   for pace in Pace.all {
-    var belt = Belt(orders.items_for(1), :usual, pace)
+    var belt = Belt(Shift(orders.items_for(1), :usual), pace)
     while not belt.shift.coming.is_empty() {
       before = belt.speed()
       belt.advance(5000)

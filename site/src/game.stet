@@ -9,6 +9,7 @@ import ./orders { OrderNumber }
 import ./parcel { total_air }
 import ./records { Records }
 import ./saved_game { SavedGame, SavedWeek }
+import ./shift { Shift }
 import ./sound
 import ./week { Week, read_week_number }
 
@@ -54,8 +55,7 @@ pub live personal_best = if @week is some(week) {
 }
 
 fn new_belt(chosen: Pace) -> Belt {
-  if @week is some(week) { return Belt.resume(week.new_shift(), chosen) }
-  Belt(orders.items_for(@order_number), :usual, chosen)
+  Belt(@week?.new_shift() else Shift(orders.items_for(@order_number), :usual), chosen)
 }
 
 pub fn start() {
@@ -110,7 +110,7 @@ fn start_afresh(chosen: Pace) {
 
 pub fn next_day() {
   tomorrow = @week?.next_day(@shift) else return
-  @belt = Belt.resume(tomorrow.new_shift(), @pace)
+  @belt = Belt(tomorrow.new_shift(), @pace)
   @week = tomorrow
   @phase = :ready
   save()
@@ -156,7 +156,7 @@ task catch_up_on_return {
 fn resume_order() -> Bool {
   saved = saved_game.load<SavedGame>() else return false
   if saved.order != @order_number { return false }
-  @belt = saved.belt() else return false
+  @belt = saved.resume() else return false
   @week = none
   @is_daily = saved.is_daily or saved.order == @default_number
   @phase = phase_on_return()
@@ -181,7 +181,7 @@ fn phase_on_return() -> Phase {
 fn unfinished_daily_order() -> OrderNumber? {
   if @linked_week is not none { return none }
   saved = try saved_game.load<SavedGame>()
-  if not saved.is_daily or (try saved.belt()).shift.is_over() { return none }
+  if not saved.is_daily or (try saved.resume()).shift.is_over() { return none }
   if (@linked_number else saved.order) == saved.order { saved.order } else { none }
 }
 

@@ -1,10 +1,9 @@
-// What a tab keeps of its game, to get it back after a reload. The items follow from the order's
-// number, and the layouts from the items, so it only has to say where the seals came, and
-// whether "Take it out" is spent. A tab has one game, so an order and a week are kept under the
-// same key.
+// What a tab keeps of its game, to get it back after a reload. A tab has one game, so an order and
+// a week are kept under the same key. Each has the fields of a belt's Progress among its own, since
+// that's the form in which browsers already hold them.
 import json { Json }
 
-import ./belt { Belt, Pace }
+import ./belt { Belt, Pace, Progress }
 import ./orders { OrderNumber }
 import ./shift { Shift }
 import ./week { Week, WeekNumber }
@@ -24,22 +23,17 @@ pub data SavedGame {
 pub SavedGame is Json { is_saved = true }
 
 pub fn SavedGame.new(order: OrderNumber, is_daily: Bool, belt: Belt) -> SavedGame {
-  SavedGame {
-    order,
-    is_daily,
-    pace: belt.pace,
-    box_sizes: belt.shift.box_sizes(),
-    on_bench: belt.shift.items_on_bench(),
-    has_taken_out: belt.has_taken_out,
-  }
+  Progress { pace, box_sizes, on_bench, has_taken_out } = belt.progress()
+  SavedGame { order, is_daily, pace, box_sizes, on_bench, has_taken_out }
 }
 
 // It's none if no play of the order could have come to this.
-pub fn SavedGame.belt(self) -> Belt? {
+pub fn SavedGame.resume(self) -> Belt? {
   claim never panics except ["deep recursion"]
 
-  shift = try Shift.resume(orders.items_for(@order), :usual, @box_sizes, @on_bench)
-  Belt.restore(shift, @pace, @has_taken_out)
+  SavedGame { pace, box_sizes, on_bench, has_taken_out, .. } = self
+  progress = Progress { pace, box_sizes, on_bench, has_taken_out }
+  Belt.resume(orders.items_for(@order), :usual, progress)
 }
 
 // No item is lost, repeated or moved, no seal is taken back, and every layout is as it was. Nor
@@ -49,7 +43,7 @@ pub proof fn a_game_reads_back(order: OrderNumber, is_daily: Bool, played: Belt)
   claim json.try_decode<SavedGame>(json.encode(SavedGame(order, is_daily, played))) is some(saved)
     and saved.order == order
     and saved.is_daily == is_daily
-    and saved.belt() is some(resumed)
+    and saved.resume() is some(resumed)
     and resumed.shift == played.shift
     and resumed.pace == played.pace
     and resumed.has_taken_out == played.has_taken_out
@@ -72,14 +66,16 @@ pub data SavedWeek {
 pub SavedWeek is Json { is_saved = true }
 
 pub fn SavedWeek.new(week: Week, is_morning: Bool, belt: Belt) -> SavedWeek {
+  Progress { pace, box_sizes, on_bench, has_taken_out } = belt.progress()
+  earlier_days = week.box_sizes()
   SavedWeek {
     week: week.number,
-    pace: belt.pace,
-    earlier_days: week.box_sizes(),
+    pace,
+    earlier_days,
     is_morning,
-    box_sizes: belt.shift.box_sizes(),
-    on_bench: belt.shift.items_on_bench(),
-    has_taken_out: belt.has_taken_out,
+    box_sizes,
+    on_bench,
+    has_taken_out,
   }
 }
 
@@ -89,8 +85,9 @@ pub fn SavedWeek.resume(self) -> (Week, Belt)? {
 
   if @is_morning and (not @box_sizes.is_empty() or @on_bench != 0) { return none }
   week = try Week.resume(@week, @earlier_days)
-  belt = try Belt.restore(try week.resume_shift(@box_sizes, @on_bench), @pace, @has_taken_out)
-  (week, belt)
+  SavedWeek { pace, box_sizes, on_bench, has_taken_out, .. } = self
+  progress = Progress { pace, box_sizes, on_bench, has_taken_out }
+  (week, try Belt.resume(week.new_shift().order, week.day.shelf, progress))
 }
 
 // The same goes for every day of a week, and so for its time card and the air that's left.

@@ -1,7 +1,7 @@
 import ./test_helpers/playing { flawless }
 import ./test_helpers/saves { old_saved_order, old_saved_week }
 
-fn read_game(text: Str) -> Belt? { json.try_decode<SavedGame>(text)?.belt() }
+fn read_game(text: Str) -> Belt? { json.try_decode<SavedGame>(text)?.resume() }
 
 fn read_week(text: Str) -> Belt? {
   (_, belt) = try json.try_decode<SavedWeek>(text)?.resume()
@@ -41,5 +41,5 @@ test "\"Take it out\" can't have been spent if no box stops just short of a Behe
     has_taken_out: true,
   }
 
-  expect (game.belt() is not none) == is_possible and (week.resume() is not none) == is_possible
+  expect (game.resume() is not none) == is_possible and (week.resume() is not none) == is_possible
 }

@@ -36,7 +36,7 @@ pub fn Shift.box_sizes(self) -> List<Int> { @sealed.map(parcel => parcel.items.s
 
 pub fn Shift.items_on_bench(self) -> Int { @open?.items.size else 0 }
 
-spec fn Shift.has_reached(
+pub spec fn Shift.has_reached(
   self,
   order: [Item],
   shelf: Shelf,

@@ -2,12 +2,13 @@
 import ./belt { Belt }
 import ./goods { Good }
 import ./orders { OrderNumber }
+import ./shift { Shift }
 
 // No gap is longer than this.
 const whole_gap_ms = 5000
 
 fn order_one_after(arrived: Int) -> Belt {
-  var belt = Belt(orders.items_for(1), :usual, :weekday)
+  var belt = Belt(Shift(orders.items_for(1), :usual), :weekday)
   for _ in 0..arrived { belt.advance(whole_gap_ms) }
   belt
 }
@@ -61,7 +62,7 @@ test "in any play, \"Take it out\" works once, and seals the last box that wasn'
   shelf: Shelf,
   presses: [Press; 36],
 ) {
-  var belt = Belt(orders.items_for(number), shelf, :weekday)
+  var belt = Belt(Shift(orders.items_for(number), shelf), :weekday)
   var last_small: Parcel? = none
   var is_spent = false
   for press in presses {

@@ -117,7 +117,7 @@ pub fn Week.next_day(self, today: Shift) -> Week? {
 pub fn Week.box_sizes(self) -> List<List<Int>> { @worked.map(shift => shift.box_sizes()) }
 
 // Today's shift, once it has got this far. It's none if no shift could have.
-pub fn Week.resume_shift(self, box_sizes: [Int], on_bench: Int) -> Shift? {
+fn Week.resume_shift(self, box_sizes: [Int], on_bench: Int) -> Shift? {
   claim if result is some(shift) { @is_today(shift) }
   claim every played: Shift {
     if @is_today(played)
