@@ -1,6 +1,8 @@
 import widgets/toasts
 
+import ./address
 import ./belt { Belt }
+import ./daily
 import ./game
 import ./keys
 import ./presses
@@ -53,7 +55,7 @@ view Masthead() {
 }
 
 view OrderLine() {
-  live is_todays = game.week is none and game.order_number == game.todays_number
+  live is_todays = game.week is none and address.order_number == daily.todays_number
 
   // The link leaves the game, so it only shows when there's no work under way.
   live links_to_today = if game.week is some(week) {
@@ -68,11 +70,11 @@ view OrderLine() {
     } else if @is_todays {
       "Today's order"
     } else {
-      "Order {game.order_number}"
+      "Order {address.order_number}"
     }
     if game.personal_best is some(air) { " · Your best: {air} air" }
     if @links_to_today {
-      " · " <a href="?order={game.todays_number}">"Today's order"</a>
+      " · " <a href="?order={daily.todays_number}">"Today's order"</a>
     }
   </p>
 }

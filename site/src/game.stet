@@ -1,35 +1,23 @@
 // The state of the game on this page, and the frame loop that runs it.
 import browser
-import locale
-import router
 import storage
 
+import ./address
 import ./belt { Belt, Pace }
-import ./orders { OrderNumber }
+import ./daily
+import ./orders
 import ./parcel { total_air }
 import ./records { Records }
 import ./saved_game { SavedGame, SavedWeek }
 import ./shift { Shift }
 import ./sound
-import ./week { Week, read_week_number }
+import ./week { Week }
 
 // If the browser stalls, the belt stalls with it, so that the player loses no chance to seal.
 const longest_frame_ms = 100
 
 // `asking` is a pause in which the player has been asked whether to throw the week away.
 pub type Phase = ready | playing | paused | asking | delivered
-
-pub var todays_number = number_for_today()
-live linked_number = orders.read_number(router.query("order") else "")
-live linked_week = read_week_number(router.query("week") else "")
-live linked_pace = Pace.from_name(router.query("pace") else "")
-
-// This doesn't follow the date, so that midnight takes nobody's game away.
-var default_number = @todays_number
-pub live order_number = @linked_number else @default_number
-
-// An unfinished game of this kind comes back at the address with no number, on any day.
-var is_daily = false
 
 live usual_pace = storage.slot("pace", Pace.weekday)
 live saved_records = storage.slot("records", Records {})
@@ -38,7 +26,7 @@ live week_records = storage.slot("week_records", Records {})
 pub var phase = Phase.ready
 
 // It's none for a single order. In a week, the belt has today's shift.
-pub var week = @linked_week.map(number => Week(number))
+pub var week = address.linked_week.map(number => Week(number))
 pub var belt = new_belt(@usual_pace.value)
 tested claim if @week is some(week) { week.is_today(@belt.shift) }
 
@@ -51,19 +39,15 @@ pub live is_week_over = @phase == :delivered and @week?.standing(@shift) is some
 pub live personal_best = if @week is some(week) {
   @week_records.value.best(week.number, @pace)
 } else {
-  @saved_records.value.best(@order_number, @pace)
+  @saved_records.value.best(address.order_number, @pace)
 }
 
 fn new_belt(chosen: Pace) -> Belt {
-  Belt(@week?.new_shift() else Shift(orders.items_for(@order_number), :usual), chosen)
+  Belt(@week?.new_shift() else Shift(orders.items_for(address.order_number), :usual), chosen)
 }
 
 pub fn start() {
-  // This asks the clock, since todays_number can be a minute behind.
-  if @phase == :ready {
-    @is_daily = @order_number == @default_number or @order_number == number_for_today()
-  }
-
+  if @phase == :ready { daily.note_begun(address.order_number) }
   @phase = :playing
   sound.wake()
   save()
@@ -103,7 +87,7 @@ pub fn reset() {
 }
 
 fn start_afresh(chosen: Pace) {
-  @week = @linked_week.map(number => Week(number))
+  @week = address.linked_week.map(number => Week(number))
   @belt = new_belt(chosen)
   @phase = :ready
 }
@@ -122,27 +106,15 @@ pub fn choose_pace(chosen: Pace) {
   @usual_pace.set(chosen)
 }
 
-pub fn go_to_new_order() {
-  var number = @order_number
-  while number == @order_number { number = 1 + Random.below(99_999) }
-  router.push("?order={number}")
-}
-
-pub fn go_to_new_week() {
-  var number = 1 + Random.below(99_999)
-  while number == @linked_week { number = 1 + Random.below(99_999) }
-  router.push("?week={number}")
-}
-
 // The address names a week or an order. The tab's game goes on if it's of that. If not, an order's
 // game is dropped, but a week stays saved until another belt starts and is saved in its place.
 task follow_address {
-  restart on @linked_week, @order_number
+  restart on address.linked_week, address.order_number
 
-  @default_number = unfinished_daily_order() else @default_number
-  is_resumed = if @linked_week is none { resume_order() } else { resume_week() }
+  if address.linked_week is none { daily.bring_back_unfinished(address.linked_order) }
+  is_resumed = if address.linked_week is none { resume_order() } else { resume_week() }
   if is_resumed { return }
-  start_afresh(@linked_pace else @pace)
+  start_afresh(address.linked_pace else @pace)
   saved_game.erase_unless_week()
 }
 
@@ -155,17 +127,17 @@ task catch_up_on_return {
 
 fn resume_order() -> Bool {
   saved = saved_game.load<SavedGame>() else return false
-  if saved.order != @order_number { return false }
+  if saved.order != address.order_number { return false }
   @belt = saved.resume() else return false
   @week = none
-  @is_daily = saved.is_daily or saved.order == @default_number
+  daily.note_resumed(saved.order, saved.is_daily)
   @phase = phase_on_return()
   true
 }
 
 fn resume_week() -> Bool {
   saved = saved_game.load<SavedWeek>() else return false
-  if saved.week != @linked_week { return false }
+  if saved.week != address.linked_week { return false }
   (resumed_week, resumed_belt) = saved.resume() else return false
   @week = resumed_week
   @belt = resumed_belt
@@ -177,43 +149,18 @@ fn phase_on_return() -> Phase {
   if @shift.is_over() { :delivered } else { :paused }
 }
 
-// Coming back after midnight takes nobody's game away either, unless it's over.
-fn unfinished_daily_order() -> OrderNumber? {
-  if @linked_week is not none { return none }
-  saved = try saved_game.load<SavedGame>()
-  if not saved.is_daily or (try saved.resume()).shift.is_over() { return none }
-  if (@linked_number else saved.order) == saved.order { saved.order } else { none }
-}
-
-fn number_for_today() -> OrderNumber { locale.local_date(Clock.now()).map(orders.number_on) else 1 }
-
-task follow_date {
-  loop {
-    await sleep(1m)
-    @todays_number = number_for_today()
-  }
-}
-
-// Timers stand still while a device sleeps.
-task check_date_on_return {
-  loop {
-    await Window.wait_for(["focus", "visibilitychange"])
-    @todays_number = number_for_today()
-  }
-}
-
 fn save() {
   if @week is some(week) {
     saved_game.store(SavedWeek(week, @phase == :ready, @belt))
   } else {
-    saved_game.store(SavedGame(@order_number, @is_daily, @belt))
+    saved_game.store(SavedGame(address.order_number, daily.is_daily, @belt))
   }
 }
 
 task save_record {
   run while @shift.is_over() and @week is none
 
-  (number, played_at, air) = (@order_number, @pace, total_air(@shift.sealed))
+  (number, played_at, air) = (address.order_number, @pace, total_air(@shift.sealed))
   @saved_records.change(it => it.add(number, played_at, air))
 }
 

@@ -2,6 +2,7 @@
 import browser
 import widgets/toasts
 
+import ./address
 import ./days { Day }
 import ./game
 import ./mood { Mood, mood_about }
@@ -27,7 +28,7 @@ pub fn outcome(week: Week, today: Shift) -> Text {
 }
 
 fn result_text() -> Text {
-  week = game.week else return shared("order", game.order_number, [tiles_and_air(game.shift)])
+  week = game.week else return shared("order", address.order_number, [tiles_and_air(game.shift)])
   var lines = List<Text>()
   for i, shift in week.worked + [game.shift] {
     lines.push("{Day.all[i].label[..3]} {tiles_and_air(shift)}")
@@ -38,11 +39,11 @@ fn result_text() -> Text {
 
 // Puts a title above the lines, and the link below them.
 fn shared(kind: Str, number: Int, lines: [Text]) -> Text {
-  address = "{window.location.origin}{window.location.pathname}"
+  page = "{window.location.origin}{window.location.pathname}"
   [
     "Seal the Box, {kind} {number}, {game.pace.label}",
     lines.join("\n"),
-    "{address}?{kind}={number}&pace={game.pace.name}",
+    "{page}?{kind}={number}&pace={game.pace.name}",
   ].join("\n")
 }
 

@@ -1,6 +1,7 @@
 // The screen that ends a game.
 import widgets/tabs
 
+import ../address
 import ../game
 import ../hindsight { best_parcels }
 import ../parcel { Parcel, total_air }
@@ -71,9 +72,9 @@ view DeliveryNote(parcels: [Parcel], least_air: Int, takes_focus: Bool) {
     </dl>
     if game.week is none {
       <div class="row">
-        <LeaveButton class="primary" on.press={game.go_to_new_order()}>"New order"</LeaveButton>
+        <LeaveButton class="primary" on.press={address.go_to_new(:order)}>"New order"</LeaveButton>
         <LeaveButton on.press={game.reset()}>"Try it again"</LeaveButton>
-        <LeaveButton on.press={game.go_to_new_week()}>"Work a week"</LeaveButton>
+        <LeaveButton on.press={address.go_to_new(:week)}>"Work a week"</LeaveButton>
         <button on.click={sharing.copy_result()}>"Copy result"</button>
       </div>
     }

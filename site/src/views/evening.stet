@@ -1,4 +1,5 @@
 // How the week stands at a day's delivery, and where to go from there.
+import ../address
 import ../game
 import ../sharing
 import ../shift { Shift }
@@ -16,7 +17,7 @@ pub view Evening(week: Week, today: Shift) {
     if week.standing(today) == :going_on {
       <LeaveButton class="primary" on.press={game.next_day()}>"Next day"</LeaveButton>
     } else {
-      <LeaveButton class="primary" on.press={game.go_to_new_week()}>"New week"</LeaveButton>
+      <LeaveButton class="primary" on.press={address.go_to_new(:week)}>"New week"</LeaveButton>
       <LeaveButton on.press={game.reset()}>"Try the week again"</LeaveButton>
       <button on.click={sharing.copy_result()}>"Copy result"</button>
     }

@@ -1,6 +1,7 @@
 // The screen on which the game is played.
 import icons { Icon }
 
+import ../address
 import ../game
 import ../presses
 import ./bench { Bench }
@@ -46,7 +47,7 @@ view SecondChance() {
 
 view JobOffer() {
   <div class="offer">
-    <button on.click={game.go_to_new_week()}>
+    <button on.click={address.go_to_new(:week)}>
       <Icon name={icons.calendar_days}/>"Work a week"
     </button>
     <p class="muted">"Five orders, changing cartons and a job to lose."</p>
