@@ -5,6 +5,7 @@ import ./belt { Belt }
 import ./daily
 import ./game
 import ./keys
+import ./personal_best
 import ./presses
 import ./saved_game
 import ./sound { SoundButton, Speaker, WebAudio }
@@ -72,7 +73,7 @@ view OrderLine() {
     } else {
       "Order {address.order_number}"
     }
-    if game.personal_best is some(air) { " · Your best: {air} air" }
+    if personal_best.least_air is some(air) { " · Your best: {air} air" }
     if @links_to_today {
       " · " <a href="?order={daily.todays_number}">"Today's order"</a>
     }

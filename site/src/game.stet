@@ -3,11 +3,10 @@ import browser
 import storage
 
 import ./address
+import ./assignment { Assignment }
 import ./belt { Belt, Pace }
 import ./daily
 import ./orders
-import ./parcel { total_air }
-import ./records { Records }
 import ./saved_game { SavedGame, SavedWeek }
 import ./shift { Shift }
 import ./sound
@@ -20,8 +19,6 @@ const longest_frame_ms = 100
 pub type Phase = ready | playing | paused | asking | delivered
 
 live usual_pace = storage.slot("pace", Pace.weekday)
-live saved_records = storage.slot("records", Records {})
-live week_records = storage.slot("week_records", Records {})
 
 pub var phase = Phase.ready
 
@@ -30,17 +27,12 @@ pub var week = address.linked_week.map(number => Week(number))
 pub var belt = new_belt(@usual_pace.value)
 tested claim if @week is some(week) { week.is_today(@belt.shift) }
 
+pub live assignment = Assignment(@week?.number, address.order_number)
 pub live shift = @belt.shift
 pub live pace = @belt.pace
 pub live can_choose_pace = @phase == :ready and (@week?.day else :monday) == :monday
 pub live can_take_out = @phase == :playing and @belt.can_take_out()
 pub live is_week_over = @phase == :delivered and @week?.standing(@shift) is some(:sacked | :kept)
-
-pub live personal_best = if @week is some(week) {
-  @week_records.value.best(week.number, @pace)
-} else {
-  @saved_records.value.best(address.order_number, @pace)
-}
 
 fn new_belt(chosen: Pace) -> Belt {
   Belt(@week?.new_shift() else Shift(orders.items_for(address.order_number), :usual), chosen)
@@ -155,21 +147,6 @@ fn save() {
   } else {
     saved_game.store(SavedGame(address.order_number, daily.is_daily, @belt))
   }
-}
-
-task save_record {
-  run while @shift.is_over() and @week is none
-
-  (number, played_at, air) = (address.order_number, @pace, total_air(@shift.sealed))
-  @saved_records.change(it => it.add(number, played_at, air))
-}
-
-task save_week_record {
-  run while @week?.standing(@shift) == :kept
-
-  kept = @week else return
-  (number, played_at, air) = (kept.number, @pace, kept.total_shipped(@shift))
-  @week_records.change(it => it.add(number, played_at, air))
 }
 
 task pause_when_away {
