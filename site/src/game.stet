@@ -1,4 +1,7 @@
-// The state of the game on this page, and the frame loop that runs it.
+// The state of the game on this page, and the player's moves. The page changes that state by itself
+// only in these two parts.
+part game/frame_loop, game/resuming
+
 import browser
 import storage
 
@@ -11,9 +14,6 @@ import ./saved_game { SavedGame, SavedWeek }
 import ./shift { Shift }
 import ./sound
 import ./week { Week }
-
-// If the browser stalls, the belt stalls with it, so that the player loses no chance to seal.
-const longest_frame_ms = 100
 
 // `asking` is a pause in which the player has been asked whether to throw the week away.
 pub type Phase = ready | playing | paused | asking | delivered
@@ -98,86 +98,10 @@ pub fn choose_pace(chosen: Pace) {
   @usual_pace.set(chosen)
 }
 
-// The address names a week or an order. The tab's game goes on if it's of that. If not, an order's
-// game is dropped, but a week stays saved until another belt starts and is saved in its place.
-task follow_address {
-  restart on address.linked_week, address.order_number
-
-  if address.linked_week is none { daily.bring_back_unfinished(address.linked_order) }
-  is_resumed = if address.linked_week is none { resume_order() } else { resume_week() }
-  if is_resumed { return }
-  start_afresh(address.linked_pace else @pace)
-  saved_game.erase_unless_week()
-}
-
-// Back can bring a page out of the browser's cache just as it was left, though the tab's game has
-// since moved on or been dropped.
-task catch_up_on_return {
-  window.on_pageshow(event => if event.persisted { follow_address.restart() })
-  await until false
-}
-
-fn resume_order() -> Bool {
-  saved = saved_game.load<SavedGame>() else return false
-  if saved.order != address.order_number { return false }
-  @belt = saved.resume() else return false
-  @week = none
-  daily.note_resumed(saved.order, saved.is_daily)
-  @phase = phase_on_return()
-  true
-}
-
-fn resume_week() -> Bool {
-  saved = saved_game.load<SavedWeek>() else return false
-  if saved.week != address.linked_week { return false }
-  (resumed_week, resumed_belt) = saved.resume() else return false
-  @week = resumed_week
-  @belt = resumed_belt
-  @phase = if saved.is_morning { :ready } else { phase_on_return() }
-  true
-}
-
-fn phase_on_return() -> Phase {
-  if @shift.is_over() { :delivered } else { :paused }
-}
-
 fn save() {
   if @week is some(week) {
     saved_game.store(SavedWeek(week, @phase == :ready, @belt))
   } else {
     saved_game.store(SavedGame(address.order_number, daily.is_daily, @belt))
   }
-}
-
-task pause_when_away {
-  loop {
-    await Window.wait_for(["blur", "visibilitychange"])
-    pause()
-  }
-}
-
-fn run_until_over() {
-  // The belt moves once in a frame, so it can't make up for a stall in many small steps.
-  claim before Belt.advance(_, _) {
-    after Belt.advance(_, _) returned _ { Window.next_frame called }
-  }
-
-  var last_frame = await Window.next_frame()
-  while not @belt.shift.is_over() {
-    now = await Window.next_frame()
-    before = @shift
-    @belt.advance((now.round() - last_frame.round()).to_int_clamped(0, longest_frame_ms))
-    if @shift != before { save() }
-    last_frame = now
-  }
-}
-
-task run_belt {
-  run while @phase == :playing
-
-  await run_until_over()
-
-  // The last parcel needs a moment to leave the bench.
-  await sleep(1200ms)
-  @phase = :delivered
 }

@@ -3,6 +3,7 @@
 // that's the form in which browsers already hold them.
 import json { Json }
 
+import ./assignment { Assignment }
 import ./belt { Belt, Pace, Progress }
 import ./orders { OrderNumber }
 import ./shift { Shift }
@@ -129,4 +130,30 @@ pub fn load<Saved: Json + Owned>() -> Saved? {
   // A browser that refuses every change may have refused to erase this when it went out of date.
   if not Storage.set(:session, storage_key, text) { return none }
   json.try_decode<Saved>(text)
+}
+
+// An order's game or a week, as it comes back.
+pub data Resumed {
+  week: Week? = none,
+  belt: Belt,
+  is_morning: Bool = false,
+  is_daily: Bool = false,
+}
+
+// It's none unless the tab's game is the one that's wanted, and some play could have come to it.
+pub fn resume(wanted: Assignment) -> Resumed? {
+  match wanted.kind {
+    :order => {
+      saved = try load<SavedGame>()
+      if saved.order != wanted.number { return none }
+      Resumed { belt: try saved.resume(), is_daily: saved.is_daily }
+    }
+
+    :week => {
+      saved = try load<SavedWeek>()
+      if saved.week != wanted.number { return none }
+      (week, belt) = try saved.resume()
+      Resumed { week, belt, is_morning: saved.is_morning }
+    }
+  }
 }
