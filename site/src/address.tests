@@ -2,7 +2,7 @@
 import test_tabs { open_tab, wait }
 
 import ./test_helpers/playing {
-  careless, flawless_week, open_order_one, open_week_one, reload_and_resume, start_over,
+  careless, click_start_over, flawless_week, open_order_one, open_week_one, reload_and_resume,
 }
 import ./test_helpers/reading { air_left, chosen_pace, coming_up, order_line, tally }
 import ./test_helpers/saves { open_after_days }
@@ -54,7 +54,7 @@ test "the player may pick another pace than the link's, and their game keeps it"
   wait(4s)
   expect tally(tab).to_come == 36
   tab.click("Pause")
-  start_over(tab)
+  click_start_over(tab)
   expect chosen_pace(tab) == "Training"
 }
 

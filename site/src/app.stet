@@ -23,7 +23,7 @@ claim never uses Belt.take_out except [game.take_out]
 
 // Only starting again, or a save that fails, erases a week.
 claim never uses saved_game.erase except [
-  game.reset,
+  game.start_over,
   saved_game.store,
   saved_game.erase_unless_week,
 ]

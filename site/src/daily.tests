@@ -3,7 +3,7 @@
 import test_tabs { BrowserTab, css, open_blank_tab, open_tab, wait }
 
 import ./test_helpers/playing {
-  careless, open_at, reload_and_resume, seal_boxes, start_at, start_over,
+  careless, click_start_over, open_at, reload_and_resume, seal_boxes, start_at,
 }
 import ./test_helpers/reading { coming_up, is_at_start, order_line, tally }
 import ./test_helpers/saves { reload_with }
@@ -101,7 +101,7 @@ test "after midnight, an unfinished game comes back under its number, until it's
   reload_and_resume(tab)
   tab.reload()
   expect order_line(tab) == "Order 20270301" and tally(tab) == before
-  start_over(tab)
+  click_start_over(tab)
   tab.reload()
   expect order_line(tab) == "Today's order" and is_at_start(tab)
 }

@@ -15,8 +15,8 @@ import ./shift { Shift }
 import ./sound
 import ./week { Week }
 
-// `asking` is a pause in which the player has been asked whether to throw the week away.
-pub type Phase = ready | playing | paused | asking | delivered
+// Only a week's pause leads to a question.
+pub type Phase = ready | playing | paused | asking_to_start_over | delivered
 
 live usual_pace = storage.slot("pace", Pace.weekday)
 
@@ -34,15 +34,15 @@ pub live can_choose_pace = @phase == :ready and (@week?.day else :monday) == :mo
 pub live can_take_out = @phase == :playing and @belt.can_take_out()
 pub live is_week_over = @phase == :delivered and @week?.standing(@shift) is some(:sacked | :kept)
 
-fn new_belt(chosen: Pace) -> Belt {
-  Belt(@week?.new_shift() else Shift(orders.items_for(address.order_number), :usual), chosen)
+pub fn choose_pace(chosen: Pace) {
+  if not @can_choose_pace { return }
+  @belt = new_belt(chosen)
+  @usual_pace.set(chosen)
 }
 
-pub fn start() {
-  if @phase == :ready { daily.note_begun(address.order_number) }
-  @phase = :playing
-  sound.wake()
-  save()
+pub fn start_belt() {
+  daily.note_begun(address.order_number)
+  get_to_work()
 }
 
 pub fn seal() {
@@ -69,19 +69,15 @@ pub fn pause() {
   if @phase == :playing and not @shift.is_over() { @phase = :paused }
 }
 
-pub fn ask_to_reset() { @phase = :asking }
+pub fn end_pause() { get_to_work() }
 
-pub fn keep_week() { @phase = :paused }
+pub fn ask_to_start_over() { @phase = :asking_to_start_over }
 
-pub fn reset() {
-  start_afresh(@pace)
+pub fn decline_to_start_over() { @phase = :paused }
+
+pub fn start_over() {
+  set_up(@pace)
   saved_game.erase()
-}
-
-fn start_afresh(chosen: Pace) {
-  @week = address.linked_week.map(number => Week(number))
-  @belt = new_belt(chosen)
-  @phase = :ready
 }
 
 pub fn next_day() {
@@ -92,10 +88,21 @@ pub fn next_day() {
   save()
 }
 
-pub fn choose_pace(chosen: Pace) {
-  if not @can_choose_pace { return }
+fn get_to_work() {
+  @phase = :playing
+  sound.wake()
+  save()
+}
+
+// The start screen of the order or the week that the address asks for.
+fn set_up(chosen: Pace) {
+  @week = address.linked_week.map(number => Week(number))
   @belt = new_belt(chosen)
-  @usual_pace.set(chosen)
+  @phase = :ready
+}
+
+fn new_belt(chosen: Pace) -> Belt {
+  Belt(@week?.new_shift() else Shift(orders.items_for(address.order_number), :usual), chosen)
 }
 
 fn save() {

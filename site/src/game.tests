@@ -1,7 +1,7 @@
 // The player's moves. Sealing is in app.tests, and "Take it out" in views/take_out_button.tests.
 import test_tabs { css, open_tab, wait }
 
-import ./test_helpers/playing { let_in, open_order_one, start_order_one, start_over }
+import ./test_helpers/playing { click_start_over, let_in, open_order_one, start_order_one }
 import ./test_helpers/reading { belt_speed, chosen_pace, nothing_packed, on_bench, tally }
 
 with test_tabs
@@ -23,7 +23,7 @@ test "starting over puts everything back on the belt" {
   tab.press("space")
   let_in(tab, 1)
   tab.click("Pause")
-  start_over(tab)
+  click_start_over(tab)
   wait(10s)
   expect tally(tab) == nothing_packed and belt_speed(tab) == "1.0×" and on_bench(tab) == ""
 }

@@ -3,10 +3,10 @@ import widgets/shortcuts { Command }
 
 import ./game
 
-pub type Move = start | seal | take_out | hurry | pause
+pub type Move = start_belt | seal | take_out | hurry | pause | end_pause
 
 const before_play: List<Command<Move>> = [
-  Command { id: :start, label: "Start the belt", keys: "space" },
+  Command { id: :start_belt, label: "Start the belt", keys: "space" },
 ]
 
 pub const during_play: List<Command<Move>> = [
@@ -16,7 +16,9 @@ pub const during_play: List<Command<Move>> = [
   Command { id: :pause, label: "Pause", keys: "p" },
 ]
 
-const while_paused: List<Command<Move>> = [Command { id: :start, label: "Back to work", keys: "p" }]
+const while_paused: List<Command<Move>> = [
+  Command { id: :end_pause, label: "Back to work", keys: "p" },
+]
 
 var listener = shortcuts.Listener()
 
@@ -24,7 +26,7 @@ live commands: List<Command<Move>> = match game.phase {
   :ready => before_play
   :playing => during_play
   :paused => while_paused
-  :asking | :delivered => []
+  :asking_to_start_over | :delivered => []
 }
 
 pub fn press(event: KeyEvent) {
@@ -36,10 +38,11 @@ pub fn press(event: KeyEvent) {
   if event.repeat { return }
 
   match move {
-    :start => game.start()
+    :start_belt => game.start_belt()
     :seal => game.seal()
     :take_out => game.take_out()
     :hurry => game.hurry()
     :pause => game.pause()
+    :end_pause => game.end_pause()
   }
 }

@@ -2,8 +2,8 @@
 import test_tabs { BrowserTab, css, open_tab, wait }
 
 import ../test_helpers/playing {
-  careless, flawless, hurry_in, let_in, open_order_one, play, reload_and_resume, seal_boxes,
-  start_order_one, start_over,
+  careless, click_start_over, flawless, hurry_in, let_in, open_order_one, play, reload_and_resume,
+  seal_boxes, start_order_one,
 }
 import ../test_helpers/reading { Counts, chosen_pace, is_at_start, on_bench, order_line, tally }
 import ../test_helpers/saves { reload_with }
@@ -25,7 +25,7 @@ test "a game comes back paused, at its own pace, and in its own tab alone" {
   other.click("Start the belt")
   seal_boxes(other, [1])
   other.click("Pause")
-  start_over(other)
+  click_start_over(other)
 
   tab.reload()
   wait(10s)
@@ -45,7 +45,7 @@ test "a seal is kept from the moment it's made, until the player starts over" {
   seal_boxes(tab, [1])
   tab.reload()
   expect tally(tab) == Counts { air_shipped: 3, boxes: 1, to_come: 35 } and on_bench(tab) == ""
-  start_over(tab)
+  click_start_over(tab)
   tab.reload()
   expect is_at_start(tab)
 }

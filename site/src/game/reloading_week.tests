@@ -2,8 +2,8 @@
 import test_tabs { css, open_tab, wait }
 
 import ../test_helpers/playing {
-  careless, flawless, flawless_week, hurry_in, just_enough, one_too_many, open_week_one,
-  reload_and_resume, seal_boxes, start_over, work_day, work_flawless_days,
+  careless, click_start_over, flawless, flawless_week, hurry_in, just_enough, one_too_many,
+  open_week_one, reload_and_resume, seal_boxes, work_day, work_flawless_days,
 }
 import ../test_helpers/reading {
   Counts, air_left, chosen_pace, is_fresh_monday, on_bench, order_line, tally, time_card,
@@ -39,7 +39,7 @@ test "a week comes back at a delivery, in the morning and under way, until it's 
   wait(2200ms)
   expect tally(tab).to_come == 34
   tab.click("Pause")
-  start_over(tab)
+  click_start_over(tab)
   expect is_fresh_monday(tab) and chosen_pace(tab) == "Black Friday"
   tab.reload()
   expect is_fresh_monday(tab)

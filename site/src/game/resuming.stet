@@ -8,7 +8,7 @@ task follow_address {
 
   if address.linked_week is none { daily.bring_back_unfinished(address.linked_order) }
   if saved_game.resume(address.wanted) is some(resumed) { return go_on_from(resumed) }
-  start_afresh(address.linked_pace else @pace)
+  set_up(address.linked_pace else @pace)
   saved_game.erase_unless_week()
 }
 

@@ -84,7 +84,7 @@ pub const just_enough: List<Int> = [5, 2, 4, 8, 2, 2, 3, 5, 5]
 pub const one_too_many: List<Int> = [1, 3, 2, 6, 6, 4, 4, 2, 8]
 
 // From a pause, in an order or a week.
-pub fn start_over(tab: BrowserTab) {
+pub fn click_start_over(tab: BrowserTab) {
   is_week = tab.is_visible("Start the week over")
   if is_week { tab.click("Start the week over") }
   wait(1200ms)

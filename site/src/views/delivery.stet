@@ -73,7 +73,7 @@ view DeliveryNote(parcels: [Parcel], least_air: Int, takes_focus: Bool) {
     if game.week is none {
       <div class="row">
         <LeaveButton class="primary" on.press={address.go_to_new(:order)}>"New order"</LeaveButton>
-        <LeaveButton on.press={game.reset()}>"Try it again"</LeaveButton>
+        <LeaveButton on.press={game.start_over()}>"Try it again"</LeaveButton>
         <LeaveButton on.press={address.go_to_new(:week)}>"Work a week"</LeaveButton>
         <button on.click={sharing.copy_result()}>"Copy result"</button>
       </div>

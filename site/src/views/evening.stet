@@ -18,7 +18,7 @@ pub view Evening(week: Week, today: Shift) {
       <LeaveButton class="primary" on.press={game.next_day()}>"Next day"</LeaveButton>
     } else {
       <LeaveButton class="primary" on.press={address.go_to_new(:week)}>"New week"</LeaveButton>
-      <LeaveButton on.press={game.reset()}>"Try the week again"</LeaveButton>
+      <LeaveButton on.press={game.start_over()}>"Try the week again"</LeaveButton>
       <button on.click={sharing.copy_result()}>"Copy result"</button>
     }
   </div>

@@ -2,7 +2,8 @@
 import test_tabs { css, open_tab, wait }
 
 import ../test_helpers/playing {
-  flawless_week, hurry_in, let_in, open_week_one, play, start_over, work_day, work_flawless_days,
+  click_start_over, flawless_week, hurry_in, let_in, open_week_one, play, work_day,
+  work_flawless_days,
 }
 import ../test_helpers/reading {
   Counts, air_left, chosen_pace, coming_up, on_bench, order_line, tally,
@@ -88,7 +89,7 @@ test "each later morning pictures its swap, shelves the day's cartons and keeps 
   hurry_in(tab, 4)
   expect on_bench(tab) == "Behemoth · 66 air"
   tab.click("Pause")
-  start_over(tab)
+  click_start_over(tab)
   expect order_line(tab) == "Week 1, Monday · Today's order"
   expect air_left(tab) == "83" and chosen_pace(tab) == "Black Friday"
 }

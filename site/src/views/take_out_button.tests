@@ -2,8 +2,8 @@
 import test_tabs { BrowserTab, css, wait }
 
 import ../test_helpers/playing {
-  flawless, hurry_in, open_at, open_order_one, open_week_one, play, reload_and_resume, seal_boxes,
-  start_order_one, start_over,
+  click_start_over, flawless, hurry_in, open_at, open_order_one, open_week_one, play,
+  reload_and_resume, seal_boxes, start_order_one,
 }
 import ../test_helpers/reading { Counts, air_left, on_bench, order_line, tally, time_card }
 import ../test_helpers/saves { old_saved_order, old_saved_week, open_after_days, reload_with }
@@ -118,7 +118,7 @@ test "starting over gives \"Take it out\" back, in an order or a week" {
     tab.click("Start the belt")
     take_television_out(tab)
     tab.press("p")
-    start_over(tab)
+    click_start_over(tab)
   }
 }
 
@@ -196,7 +196,7 @@ test "two tabs that play the same order at once each have their own \"Take it ou
   (one, other) = (start_order_one(), start_order_one())
   for tab in [one, other] { take_television_out(tab) }
   other.press("p")
-  start_over(other)
+  click_start_over(other)
   one.reload()
   expect one.is_visible("Used")
 }

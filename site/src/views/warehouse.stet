@@ -10,7 +10,7 @@ import ./morning { Morning }
 import ./pace_picker { PacePicker }
 import ./primer { Primer }
 import ./rack { Rack }
-import ./tea_break { TeaBreak, ThrowAwayQuestion }
+import ./tea_break { TeaBreak, StartOverQuestion }
 import ./unboxing { Unboxing }
 
 pub view Warehouse() {
@@ -33,7 +33,7 @@ pub view Warehouse() {
     <div class="wide-only"><Unboxing parcels={game.shift.sealed} is_small={true}/></div>
   }
   if game.phase == :paused { <TeaBreak/> }
-  if game.phase == :asking { <ThrowAwayQuestion/> }
+  if game.phase == :asking_to_start_over { <StartOverQuestion/> }
 }
 
 view SecondChance() {
@@ -64,7 +64,7 @@ view Controls() {
           "The pace is " <strong>{game.pace.label}</strong> " all week."
         </p>
       }
-      <button class="primary big" on.click={game.start()}>
+      <button class="primary big" on.click={game.start_belt()}>
         "Start the belt" <Key name="Space"/>
       </button>
       <p class="after setting muted">{pace_picker.describe(game.pace)}</p>
