@@ -35,8 +35,8 @@ view Page() {
     class="light"
     class.running={game.phase == :playing}
     on.keydown={keys.press(event)}
-    on.pointerdown={presses.begin(event)}
-    on.pointerup={presses.end(event)}
+    on.pointerdown={presses.note_pointer_down(event)}
+    on.pointerup={presses.note_pointer_up(event)}
   >
     <Masthead/>
     if game.phase == :delivered { <Delivery/> } else { <Warehouse/> }

@@ -2,6 +2,7 @@
 import widgets/shortcuts { Command }
 
 import ./game
+import ./presses
 
 pub type Move = start_belt | seal | take_out | hurry | pause | end_pause
 
@@ -30,12 +31,9 @@ live commands: List<Command<Move>> = match game.phase {
 }
 
 pub fn press(event: KeyEvent) {
-  // A key that's held down would seal every item into a box of its own. That goes for Enter too,
-  // which presses the focused button again each time that it repeats, and Escape would go on from
-  // closing the question to ending the pause.
-  if event.repeat and event.key is "Enter" | "Escape" { event.prevent_default() }
+  presses.note_key_down(event)
   move = @listener.press(event, @commands) else return
-  if event.repeat { return }
+  if not presses.key_counts(event) { return }
 
   match move {
     :start_belt => game.start_belt()

@@ -11,7 +11,11 @@ pub view Bench() {
   live label = if game.shift.open is some(parcel) { describe(parcel) } else { "The bench is empty" }
 
   // This is only a shortcut for the button below, and like that it acts as the pointer goes down.
-  <div class="bench" role="presentation" on.pointerdown={if presses.counts(event) { game.seal() }}>
+  <div
+    class="bench"
+    role="presentation"
+    on.pointerdown={if presses.pointer_counts(event) { game.seal() }}
+  >
     <svg viewBox="-80 -135 160 160" role="img" aria-label={@label}>
       <Packer mood={mood_about(game.shift.open)} holding={game.shift.open?.carton}/>
       <path class="legs" d="M-60 8v17M60 8v17"/>

@@ -5,12 +5,12 @@ import ../address
 import ../game
 import ../hindsight { best_parcels }
 import ../parcel { Parcel, total_air }
+import ../presses { WaitASecondButton }
 import ../review { review_for }
 import ../sharing
 import ./doorstep { Doorstep }
 import ./ending { Ending }
 import ./evening { Evening }
-import ./leave_button { LeaveButton }
 import ./unboxing { Unboxing }
 
 table Packing | label: Str {
@@ -54,7 +54,7 @@ view DeliveryNote(parcels: [Parcel], least_air: Int, takes_focus: Bool) {
   live verdict = review_for(@air - least_air)
 
   <section class="note">
-    // The heading takes the focus, so that a late press of Space can't start another game.
+    // The heading takes the focus, so that a stray press of Space can't start another game.
     <h2 tabindex="-1" autofocus={takes_focus} on.keydown.space.prevent={}>
       "You shipped "
       <strong>{@air}</strong> if @air == 1 { " square of air" } else { " squares of air" }
@@ -72,9 +72,11 @@ view DeliveryNote(parcels: [Parcel], least_air: Int, takes_focus: Bool) {
     </dl>
     if game.week is none {
       <div class="row">
-        <LeaveButton class="primary" on.press={address.go_to_new(:order)}>"New order"</LeaveButton>
-        <LeaveButton on.press={game.start_over()}>"Try it again"</LeaveButton>
-        <LeaveButton on.press={address.go_to_new(:week)}>"Work a week"</LeaveButton>
+        <WaitASecondButton class="primary" on.press={address.go_to_new(:order)}>
+          "New order"
+        </WaitASecondButton>
+        <WaitASecondButton on.press={game.start_over()}>"Try it again"</WaitASecondButton>
+        <WaitASecondButton on.press={address.go_to_new(:week)}>"Work a week"</WaitASecondButton>
         <button on.click={sharing.copy_result()}>"Copy result"</button>
       </div>
     }

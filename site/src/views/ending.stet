@@ -12,7 +12,7 @@ pub view Ending(week: Week, today: Shift) {
   <section class="ending" class.sacked={@is_sacked}>
     if @is_sacked { <OutInTheRain/> } else { <OnTheWall/> }
     <div>
-      // As in the delivery note, the focus is put where a late press of Space does nothing.
+      // As in the delivery note, the focus is put where a stray press of Space does nothing.
       <h2 tabindex="-1" autofocus on.keydown.space.prevent={}>{sharing.outcome(week, today)}</h2>
       <p>
         if @is_sacked {

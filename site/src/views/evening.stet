@@ -1,11 +1,11 @@
 // How the week stands at a day's delivery, and where to go from there.
 import ../address
 import ../game
+import ../presses { WaitASecondButton }
 import ../sharing
 import ../shift { Shift }
 import ../week { Entry, Week }
 import ./air_left { AirLeft }
-import ./leave_button { LeaveButton }
 
 pub view Evening(week: Week, today: Shift) {
   <header>
@@ -15,10 +15,12 @@ pub view Evening(week: Week, today: Shift) {
   <TimeCard entries={week.time_card(today)}/>
   <div class="row">
     if week.standing(today) == :going_on {
-      <LeaveButton class="primary" on.press={game.next_day()}>"Next day"</LeaveButton>
+      <WaitASecondButton class="primary" on.press={game.next_day()}>"Next day"</WaitASecondButton>
     } else {
-      <LeaveButton class="primary" on.press={address.go_to_new(:week)}>"New week"</LeaveButton>
-      <LeaveButton on.press={game.start_over()}>"Try the week again"</LeaveButton>
+      <WaitASecondButton class="primary" on.press={address.go_to_new(:week)}>
+        "New week"
+      </WaitASecondButton>
+      <WaitASecondButton on.press={game.start_over()}>"Try the week again"</WaitASecondButton>
       <button on.click={sharing.copy_result()}>"Copy result"</button>
     }
   </div>

@@ -4,8 +4,7 @@ import widgets/shortcuts
 
 import ../game
 import ../keys
-import ../presses
-import ./leave_button { LeaveButton }
+import ../presses { SinglePressButton, WaitASecondButton }
 
 pub view TeaBreak() {
   <dialog.AlertDialog
@@ -18,20 +17,13 @@ pub view TeaBreak() {
     <KeySheet/>
     <footer class="row">
       if game.week is none {
-        <LeaveButton on.press={game.start_over()}>"Start over"</LeaveButton>
+        <WaitASecondButton on.press={game.start_over()}>"Start over"</WaitASecondButton>
       } else {
         <button on.click={game.ask_to_start_over()}>"Start the week over"</button>
       }
-      <button
-        class="primary"
-        autofocus
-        on.click={
-          presses.ignore_second_half(event)
-          game.end_pause()
-        }
-      >
+      <SinglePressButton class="primary" autofocus on.press={game.end_pause()}>
         "Back to work"
-      </button>
+      </SinglePressButton>
     </footer>
   </dialog.AlertDialog>
 }
@@ -45,7 +37,7 @@ pub view StartOverQuestion() {
     <h2>"Throw away this week?"</h2>
     <p>"You'd start again from Monday morning."</p>
     <footer class="row">
-      <LeaveButton on.press={game.start_over()}>"Throw it away"</LeaveButton>
+      <WaitASecondButton on.press={game.start_over()}>"Throw it away"</WaitASecondButton>
       <button class="primary" autofocus on.click={game.decline_to_start_over()}>"Keep it"</button>
     </footer>
   </dialog.AlertDialog>

@@ -3,7 +3,7 @@ import icons { Icon }
 
 import ../address
 import ../game
-import ../presses
+import ../presses { InstantButton }
 import ./bench { Bench }
 import ./conveyor { Conveyor }
 import ./morning { Morning }
@@ -72,12 +72,12 @@ view Controls() {
       <button class="before" on.click={game.pause()}>
         <Icon name={icons.pause}/>"Pause" <Key name="P"/>
       </button>
-      <TimedButton class="primary big" autofocus on.press={game.seal()}>
+      <InstantButton class="primary big" autofocus on.press={game.seal()}>
         "Seal the box" <Key name="Space"/>
-      </TimedButton>
-      <TimedButton class="after" on.press={game.hurry()}>
+      </InstantButton>
+      <InstantButton class="after" on.press={game.hurry()}>
         <Icon name={icons.rewind}/>"Hurry" <Key name="←"/>
-      </TimedButton>
+      </InstantButton>
       <TakeOutButton/>
     }
   </div>
@@ -86,25 +86,13 @@ view Controls() {
 // It's never `disabled`, which would cost it the focus, and could hide the start of a press that's
 // still held when a Behemoth comes.
 view TakeOutButton() {
-  <TimedButton class="take-out" aria-disabled={not game.can_take_out} on.press={game.take_out()}>
+  <InstantButton class="take-out" aria-disabled={not game.can_take_out} on.press={game.take_out()}>
     if game.belt.has_taken_out {
       "Used"
     } else {
       <Icon name={icons.undo_2}/>"Take it out" <Key name="Backspace"/>
     }
-  </TimedButton>
-}
-
-// A click comes when the pointer lets go, and by then another item may have arrived. So this acts
-// as the pointer goes down, and on a click only if no pointer made it, as when Enter is pressed.
-view TimedButton(children: view(), on.press, ...button) {
-  <button
-    on.pointerdown={if presses.counts(event) { on.press() }}
-    on.click={if presses.pointer_down_time(event) is none { on.press() }}
-    ...
-  >
-    children()
-  </button>
+  </InstantButton>
 }
 
 view Key(name: Str) {
