@@ -95,6 +95,12 @@ pub fn Week.standing(self, today: Shift) -> Standing {
   if @day == :friday { :kept } else { :going_on }
 }
 
+// How a week that's over has ended.
+pub fn Week.describe_ending(self, today: Shift) -> Text {
+  if @standing(today) == :sacked { return "Sacked on {@day.label}" }
+  "Kept the job with {@air_left(today)} air left"
+}
+
 spec fn Week.may_go_on(self, today: Shift) -> Bool {
   @is_today(today) and today.is_over() and @balance(today) >= 0 and @day != :friday
 }

@@ -1,5 +1,4 @@
 // How a week ends: on the wall as Employee of the Week, or out in the rain with a pink slip.
-import ../sharing
 import ../shift { Shift }
 import ../week { Week }
 import ./goods_art { Wrapped }
@@ -13,7 +12,7 @@ pub view Ending(week: Week, today: Shift) {
     if @is_sacked { <OutInTheRain/> } else { <OnTheWall/> }
     <div>
       // As in the delivery note, the focus is put where a stray press of Space does nothing.
-      <h2 tabindex="-1" autofocus on.keydown.space.prevent={}>{sharing.outcome(week, today)}</h2>
+      <h2 tabindex="-1" autofocus on.keydown.space.prevent={}>{week.describe_ending(today)}</h2>
       <p>
         if @is_sacked {
           "You went {(-week.air_left(today)).with_noun("square", "squares")} over. Your things have been packed for you, in a Behemoth."
