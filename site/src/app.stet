@@ -8,7 +8,8 @@ import ./keys
 import ./personal_best
 import ./presses
 import ./saved_game
-import ./sound { SoundButton, Speaker, WebAudio }
+import ./sound { SoundButton }
+import ./speaker { Speaker, WebAudio }
 import ./views/delivery { Delivery }
 import ./views/tally { Tally }
 import ./views/warehouse { Warehouse }

@@ -12,7 +12,7 @@ import ./daily
 import ./orders
 import ./saved_game { SavedGame, SavedWeek }
 import ./shift { Shift }
-import ./sound
+import ./speaker
 import ./week { Week }
 
 // Only a week's pause leads to a question.
@@ -90,7 +90,7 @@ pub fn next_day() {
 
 fn get_to_work() {
   @phase = :playing
-  sound.wake()
+  speaker.wake()
   save()
 }
 

@@ -1,5 +1,6 @@
 import test_tabs { BrowserTab, css, open_tab, wait }
 
+import ./speaker { Speaker }
 import ./test_helpers/playing { let_in, open_order_one, start_order_one }
 import ./test_helpers/reading { on_bench }
 
