@@ -17,8 +17,14 @@
 
 html, body, main { background: #f7eddb; }
 
-.segmented, button:not(.primary, [role="tab"], .segmented *, .toast *, :where(#notices) *) { background: #ead9b9; }
-button:not(.primary, [role="tab"], .segmented *, .toast *, :where(#notices) *):hover { background: #e0caa1; }
+.segmented { background: #ead9b9; }
+
+/* Plain buttons are beige. The rest have colors of their own, and in a toast or a notice their white
+   words couldn't be read on it. :where keeps the id from making this outrank other rules. */
+button:not(.primary, [role="tab"], .segmented *, .toast *, :where(#notices) *) {
+  background: #ead9b9;
+  &:hover { background: #e0caa1; }
+}
 
 /* At the foot of a short window, Stet's notices would hide "Start the belt". */
 #notices { inset-block: 3.75rem auto; }

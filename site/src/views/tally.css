@@ -11,5 +11,5 @@ dd { margin: 0; font: 700 1.5rem/1.1 var(--font-heading); }
 
 /* A narrow phone has room for four figures. */
 @media (max-width: 380px) {
-  .spare { display: none; }
+  .hidden-on-narrow-phone { display: none; }
 }

@@ -11,7 +11,7 @@ pub view Tally() {
     <div class="air"><dt>"Air shipped"</dt><dd>{total_air(game.shift.sealed)}</dd></div>
     <div><dt>"Boxes"</dt><dd>{game.shift.sealed.size}</dd></div>
     <div><dt>"Items to come"</dt><dd>{game.shift.coming.size}</dd></div>
-    <div class.spare={game.week is not none}>
+    <div class.hidden-on-narrow-phone={game.week is not none}>
       <dt>"Belt speed"</dt><dd>"{game.belt.speed().to_fixed(1)}×"</dd>
     </div>
   </dl>

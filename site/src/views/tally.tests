@@ -27,3 +27,10 @@ test "the tally counts what's sealed, and leaves out the open box" {
   expect tab.texts(css(".rack [aria-current=true]")) == ["Hatbox 5×5"]
   expect tab.texts(css(".slip")) == ["3 of 8 items"]
 }
+
+test "on a narrow phone, a week's air left takes the place of the belt's speed" {
+  (order, week) = (open_order_one(), open_week_one())
+  for tab in [order, week] { tab.resize(360, 640) }
+  expect order.texts(css(".tally dt")) == ["Air shipped", "Boxes", "Items to come", "Belt speed"]
+  expect week.texts(css(".tally dt")) == ["Air left", "Air shipped", "Boxes", "Items to come"]
+}
