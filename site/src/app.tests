@@ -1,3 +1,4 @@
+// A game as a player first meets it: the start screen, the packer at work, and sealing.
 import test_tabs { css, open_tab, wait }
 
 import ./test_helpers/playing { let_in, open_order_one, start_order_one }

@@ -13,7 +13,7 @@ const storage_key = "game"
 
 pub data SavedGame {
   order: OrderNumber,
-  // It was begun on its own day, or is the order that its page gave for the address with no number.
+  // daily.stet says which games are.
   is_daily: Bool,
   pace: Pace,
   box_sizes: List<Int>,
